@@ -1,0 +1,17 @@
+# Notes
+
+## Open questions about the spec
+SPEC.md is a short brief, so the numbers in the game are ours. These readings could have gone another way:
+- **Who wins a tie on the clock?** The player, always. So the player also opens the game.
+- **When does an action take effect?** In the second that it starts. Its cost is how long the cook is busy afterward.
+- **What is resting?** It takes the steak off the grill and serves it. It's judged as it comes off, and cooks no further.
+- **What does "would currently finish it" mean?** If the player did nothing more, the computer's schedule would earn the full tip on the new order and on each steak that it already has. The player can still spoil it, by taking a patch that it counted on.
+
+## Rules that must always hold
+1. The cook with less time on the clock acts next, and I win a tie. An action costs its cook the listed seconds, and costs the other cook nothing.
+2. All the meat keeps cooking, whoever is busy, and a steak's doneness depends only on its seconds at each heat.
+3. A patch holds one steak, an order has one cook, and my rival can't touch my steaks.
+4. Each diner pays once, only for a steak that came off in time, and the cook with more tips wins.
+5. The computer claims an order only when it has a schedule that would currently finish it.
+6. A command that's refused costs me nothing.
+7. The game always ends.
