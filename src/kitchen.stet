@@ -1,0 +1,174 @@
+// The rules of the duel. Both cooks change the kitchen through `act`, and in no other way.
+import ./grill { Patch, Steak }
+import ./orders { Order, OrderId, fine, order_count }
+
+pub type Cook = player | computer
+
+pub fn Cook.rival(self) -> Cook {
+  if self == :player { :computer } else { :player }
+}
+
+pub const longest_wait = 999
+
+pub type Pause = Int where 1 <= it <= longest_wait
+
+// An action takes effect in the second that it starts, and then keeps its cook busy.
+pub type Action =
+  | start(OrderId, Patch)  // Claims an order, and lays its steak on a patch.
+  | turn(OrderId)
+  | move(OrderId, Patch)
+  | rest(OrderId)  // Takes the steak off the grill, and serves it.
+  | wait(Pause)
+
+pub table seconds_for(action: Action) -> Pause {
+  :start(_, _)   => 6
+  :turn(_)       => 2
+  :move(_, _)    => 3
+  :rest(_)       => 4
+  :wait(seconds) => seconds
+}
+
+pub data Grilling { cook: Cook, patch: Patch, steak: Steak }
+
+// What has become of an order. The last three are final.
+pub type Status =
+  | open
+  | grilling(Grilling)
+  | served(Cook, Steak)
+  | late(Cook)  // It was still on the grill after it was due, and went in the bin.
+  | unclaimed
+
+pub fn Status.is_final(self) -> Bool { self is :served(_, _) | :late(_) | :unclaimed }
+
+pub fn Status.patch(self) -> Patch? {
+  if self is :grilling(on) { on.patch } else { none }
+}
+
+pub fn Status.cook(self) -> Cook? {
+  match self {
+    :grilling(on) => on.cook
+    :served(cook, _) | :late(cook) => cook
+    :open | :unclaimed => none
+  }
+}
+
+// The status at `now`, given that it was this one `seconds` earlier and nobody has acted since.
+fn Status.aged(self, order: Order, seconds: Size, now: Int) -> Status {
+  match self {
+    :open if now > order.last_call() => :unclaimed
+    :grilling(on) if now > order.due => :late(on.cook)
+    :grilling(on) => :grilling(Grilling { ..on, steak: on.steak.cooked(on.patch.heat, seconds) })
+    else => self
+  }
+}
+
+pub type Refusal = game_over | not_open(OrderId) | not_yours(OrderId) | patch_taken(Patch)
+
+pub type Kitchen {
+  pub readonly orders: [Order; order_count],
+  pub readonly statuses: [Status; order_count],
+  player_clock: Size = 0,
+  computer_clock: Size = 0,
+}
+  // A patch holds one steak.
+  claim every a in 0..order_count {
+    every b in 0..order_count {
+      if a != b and @statuses[a].patch() is not none {
+        @statuses[a].patch() != @statuses[b].patch()
+      }
+    }
+  }
+  // No order outlasts its deadline.
+  claim every id in 0..order_count {
+    @statuses[id].is_final() or min(@player_clock, @computer_clock) <= @orders[id].due
+  }
+
+pub fn Kitchen.new(orders: [Order; order_count]) -> Kitchen {
+  Kitchen { orders, statuses: [Status.open; order_count] }
+}
+
+// The second at which the cook is next free.
+pub fn Kitchen.clock(self, cook: Cook) -> Size {
+  if cook == :player { @player_clock } else { @computer_clock }
+}
+
+// The second that the grill has reached, which is when the next action starts.
+pub fn Kitchen.now(self) -> Size { min(@player_clock, @computer_clock) }
+
+pub fn Kitchen.next_cook(self) -> Cook {
+  claim @clock(result) <= @clock(result.rival())
+  claim if @clock(:player) == @clock(:computer) { result == :player }
+
+  if @player_clock <= @computer_clock { :player } else { :computer }
+}
+
+pub fn Kitchen.is_over(self) -> Bool { @statuses.all(status => status.is_final()) }
+
+pub fn Kitchen.is_free(self, patch: Patch) -> Bool {
+  @statuses.all(status => status.patch() != patch)
+}
+
+// Returns the order's steak, if this cook has it on the grill.
+pub fn Kitchen.steak_of(self, cook: Cook, id: OrderId) -> Grilling? {
+  if @statuses[id] is :grilling(on) and on.cook == cook { on } else { none }
+}
+
+// Returns why the cook whose turn it is can't do this, or none if they can.
+pub fn Kitchen.refusal(self, action: Action) -> Refusal? {
+  if @is_over() { return :game_over }
+  match action {
+    :start(id, _) if @statuses[id] != :open => :not_open(id)
+    :turn(id) | :move(id, _) | :rest(id) if @steak_of(@next_cook(), id) is none => :not_yours(id)
+    :start(_, patch) | :move(_, patch) if not @is_free(patch) => :patch_taken(patch)
+    else => none
+  }
+}
+
+// Has the cook whose turn it is do something, and runs the grill on to the next turn.
+pub fn Kitchen.act(edit self, action: Action) {
+  if @refusal(action) is some(reason) { fail reason }
+  cook = @next_cook()
+  began = @now()
+  var statuses = copy @statuses
+  apply(edit statuses, cook, action)
+  if cook == :player {
+    @player_clock += seconds_for(action)
+  } else {
+    @computer_clock += seconds_for(action)
+  }
+
+  now = min(@player_clock, @computer_clock)
+  for id in 0..order_count {
+    @statuses[id] = statuses[id].aged(@orders[id], now - began, now)
+  }
+}
+
+// Makes the change that an allowed action makes in the second that it starts.
+fn apply(edit statuses: [Status; order_count], cook: Cook, action: Action) {
+  match action {
+    :start(id, patch) => statuses[id] = :grilling(Grilling { cook, patch, steak: Steak {} })
+    :turn(id) => if edit statuses[id] is :grilling(on) { on.steak = on.steak.turned() }
+    :move(id, patch) => if edit statuses[id] is :grilling(on) { on.patch = patch }
+    :rest(id) => if statuses[id] is :grilling(on) { statuses[id] = :served(cook, on.steak) }
+    :wait(_) => {}
+  }
+}
+
+// What an order has earned or cost the cook so far.
+pub fn Kitchen.earned(self, cook: Cook, id: OrderId) -> Int {
+  match @statuses[id] {
+    :served(by, steak) if by == cook => @orders[id].earnings(steak)
+    :late(by) if by == cook => -fine
+    else => 0
+  }
+}
+
+pub fn Kitchen.tips(self, cook: Cook) -> Int { order_ids.sum(id => @earned(cook, id)) }
+
+pub const order_ids: [OrderId; order_count] = [0, 1, 2, 3, 4, 5, 6, 7, 8, 9, 10, 11]
+
+// The cook with more tips, or none if they're level.
+pub fn Kitchen.leader(self) -> Cook? {
+  lead = @tips(:player) - @tips(:computer)
+  if lead > 0 { :player } else if lead < 0 { :computer } else { none }
+}
