@@ -1,5 +1,5 @@
 // The rules of the duel. Both cooks change the kitchen through `act`, and in no other way.
-import ./grill { Patch, Steak }
+import ./grill { Heat, Patch, Steak }
 import ./orders { Order, OrderId, fine, order_count }
 
 pub type Cook = player | computer
@@ -115,6 +115,15 @@ pub fn Kitchen.steak_of(self, cook: Cook, id: OrderId) -> Grilling? {
 
 // Returns why the cook whose turn it is can't do this, or none if they can.
 pub fn Kitchen.refusal(self, action: Action) -> Refusal? {
+  // A cook may always wait, claim an open order for a free patch, and handle their own steaks.
+  claim (result is none)
+    == (not @is_over() and match action {
+      :start(id, patch) => @statuses[id] == :open and @is_free(patch)
+      :move(id, patch) => @steak_of(@next_cook(), id) is not none and @is_free(patch)
+      :turn(id) | :rest(id) => @steak_of(@next_cook(), id) is not none
+      :wait(_) => true
+    })
+
   if @is_over() { return :game_over }
   match action {
     :start(id, _) if @statuses[id] != :open => :not_open(id)
@@ -126,6 +135,56 @@ pub fn Kitchen.refusal(self, action: Action) -> Refusal? {
 
 // Has the cook whose turn it is do something, and runs the grill on to the next turn.
 pub fn Kitchen.act(edit self, action: Action) {
+  spec before = old self
+  spec actor = before.next_cook()
+
+  claim fails == (before.refusal(action) is not none)
+  claim if fails { self == before }
+  claim @orders == before.orders
+
+  // An action costs its own cook the listed seconds, and the rival nothing.
+  claim if succeeds { @clock(actor) == before.clock(actor) + seconds_for(action) }
+  claim @clock(actor.rival()) == before.clock(actor.rival())
+
+  // Each steak on the grill gains exactly the seconds that passed, at the heat of its patch.
+  claim every id in 0..order_count {
+    if @statuses[id] is :grilling(on) {
+      every heat: Heat {
+        on.steak.seconds_at(heat)
+          == seconds_so_far(before.statuses[id], heat)
+            + if heat == on.patch.heat { @now() - before.now() } else { 0 }
+      }
+    }
+  }
+
+  // An order never changes hands, and what's final stays as it is.
+  claim every id in 0..order_count {
+    was = before.statuses[id]
+    (was.cook() is none or @statuses[id].cook() == was.cook())
+      and (not was.is_final() or @statuses[id] == was)
+  }
+
+  // The rival's steaks stay where they are, and the same way up, unless they're overdue.
+  claim every id in 0..order_count {
+    if before.steak_of(actor.rival(), id) is some(was) {
+      if @statuses[id] is :grilling(on) {
+        on.patch == was.patch and on.steak.up == was.steak.up
+      } else {
+        @statuses[id] == :late(was.cook) and @now() > @orders[id].due
+      }
+    }
+  }
+
+  // A diner gets the very steak that was on the grill, from its own cook, and in time.
+  claim every id in 0..order_count {
+    if @statuses[id] is :served(by, steak) and not before.statuses[id].is_final() {
+      action == :rest(id)
+        and by == actor
+        and before.steak_of(actor, id)?.steak == steak
+        and before.now() <= @orders[id].due
+    }
+  }
+
   if @refusal(action) is some(reason) { fail reason }
   cook = @next_cook()
   began = @now()
@@ -143,6 +202,10 @@ pub fn Kitchen.act(edit self, action: Action) {
   }
 }
 
+spec fn seconds_so_far(status: Status, heat: Heat) -> Int {
+  if status is :grilling(on) { on.steak.seconds_at(heat) } else { 0 }
+}
+
 // Makes the change that an allowed action makes in the second that it starts.
 fn apply(edit statuses: [Status; order_count], cook: Cook, action: Action) {
   match action {
@@ -156,6 +219,10 @@ fn apply(edit statuses: [Status; order_count], cook: Cook, action: Action) {
 
 // What an order has earned or cost the cook so far.
 pub fn Kitchen.earned(self, cook: Cook, id: OrderId) -> Int {
+  // Only an order's own cook gains or loses by it, and only a steak that was served earns anything.
+  claim result == 0 or @statuses[id].cook() == cook
+  claim if result > 0 { @statuses[id] is :served(_, _) and result <= @orders[id].tip }
+
   match @statuses[id] {
     :served(by, steak) if by == cook => @orders[id].earnings(steak)
     :late(by) if by == cook => -fine
@@ -169,6 +236,15 @@ pub const order_ids: [OrderId; order_count] = [0, 1, 2, 3, 4, 5, 6, 7, 8, 9, 10,
 
 // The cook with more tips, or none if they're level.
 pub fn Kitchen.leader(self) -> Cook? {
+  claim every cook: Cook { (result == cook) == (@tips(cook) > @tips(cook.rival())) }
+
   lead = @tips(:player) - @tips(:computer)
   if lead > 0 { :player } else if lead < 0 { :computer } else { none }
+}
+
+// Every action takes at least a second of one clock, so the clocks can't stay short of this.
+pub proof fn over_after_the_last_deadline(kitchen: Kitchen) {
+  require every order in kitchen.orders { order.due < kitchen.now() }
+
+  claim kitchen.is_over()
 }
