@@ -1,0 +1,117 @@
+// Searches for a schedule for the steaks that a cook has on the grill. It books one steak at a
+// time, with at most one move and one turn for each, so it can miss a schedule that exists.
+import ./grill { Patch, Steak }
+import ./kitchen { Action, Cook, Grilling, Kitchen, order_ids, seconds_for }
+import ./orders { OrderId }
+import ./schedule { Schedule, Step, rehearse }
+
+// A steak can be a grade off, lopsided and without its wish, and still earn something.
+pub const any_flaws = 3
+
+// Returns the best-paid schedule that it finds, in which no steak has more than `max_flaws`. A
+// steak that it can't serve is left out.
+pub fn plan(kitchen: Kitchen, cook: Cook, max_flaws: Int) -> Schedule {
+  ids = order_ids.filter(id => kitchen.steak_of(cook, id) is not none)
+
+  // Whichever steak is booked first gets its pick of the cook's time, so each has a go at that.
+  drafts = List.filled_by(ids.size, first => {
+    book_in_order(kitchen, cook, ids[first..] + ids[..first], max_flaws)
+  })
+
+  drafts.max_by(draft => tips_after(kitchen, cook, draft)) else []
+}
+
+fn tips_after(kitchen: Kitchen, cook: Cook, steps: [Step]) -> Int {
+  end = rehearse(kitchen, cook, steps) else panic("the planner only books steps that are allowed")
+  end.tips(cook)
+}
+
+fn book_in_order(kitchen: Kitchen, cook: Cook, ids: [OrderId], max_flaws: Int) -> Schedule {
+  var booked = Schedule()
+  for id in ids {
+    on = kitchen.steak_of(cook, id) else panic("the ids are those of the cook's steaks")
+    for flaws in 0..=max_flaws {
+      if (Search { kitchen, id, on, booked, max_flaws: flaws }).run() is some(steps) {
+        booked.append(steps)
+        break
+      }
+    }
+  }
+
+  booked.sorted_by(step => step.at)
+}
+
+// The search for one steak's steps, around those that are already booked for other steaks.
+type Search { kitchen: read Kitchen, id: OrderId, on: Grilling, booked: [Step], max_flaws: Int }
+
+// Prefers to leave the steak where it is, and then to have it done soonest.
+fn Search.run(self) -> Schedule? {
+  ready = @kitchen.clock(@on.cook)
+  due = @kitchen.orders[@id].due
+  for rest_at in ready..=due {
+    if @complete([Step { at: rest_at, action: :rest(@id) }]) is some(steps) { return steps }
+  }
+
+  var moves = Schedule()
+  for patch in Patch.all {
+    free_from = @free_from(patch) else continue
+    for at in max(ready, free_from)..due { moves.push(Step { at, action: :move(@id, patch) }) }
+  }
+
+  for rest_at in ready..=due {
+    rest = Step { at: rest_at, action: :rest(@id) }
+    for move in moves {
+      if end_of(move) <= rest_at and @complete([move, rest]) is some(steps) { return steps }
+    }
+  }
+
+  none
+}
+
+// The second from which the patch is this steak's for the taking. A rival's steak may never leave.
+fn Search.free_from(self, patch: Patch) -> Int? {
+  if @booked.any(step => step.action is :move(_, to) and to == patch) { return none }
+  holder = order_ids.first_where(id => @kitchen.statuses[id].patch() == patch) else return 0
+  leaves = try @booked.first_where(step => step.action is :move(id, _) | :rest(id) and id == holder)
+  leaves.at
+}
+
+// Takes steps that end with the rest, and adds a turn if they need one. Returns none if they clash
+// with what's booked, or the steak would have too many flaws.
+fn Search.complete(self, steps: [Step]) -> Schedule? {
+  order = @kitchen.orders[@id]
+  steak = @steak_after(steps)
+  flaws = Int(order.miss(steak) != 0) + Int(order.unmet_wish(steak) is not none)
+  if order.sends_back(steak) or flaws > @max_flaws { return none }
+  if not steps.all(step => fits(step, @booked)) { return none }
+  if steak.is_even() or flaws < @max_flaws { return copy steps }
+
+  for at in @kitchen.clock(@on.cook)..steps[steps.size - 1].at {
+    turn = Step { at, action: :turn(@id) }
+    if not fits(turn, steps) or not fits(turn, @booked) { continue }
+    with_turn = (steps + [turn]).sorted_by(step => step.at)
+    if @steak_after(with_turn).is_even() { return with_turn }
+  }
+
+  none
+}
+
+// The steak as it will be at the last of its steps.
+fn Search.steak_after(self, steps: [Step]) -> Steak {
+  var steak = @on.steak, patch = @on.patch, now: Int = @kitchen.now()
+  for step in steps {
+    steak = steak.cooked(patch.heat, step.at - now)
+    now = step.at
+    if step.action is :move(_, to) { patch = to }
+    if step.action is :turn(_) { steak = steak.turned() }
+  }
+
+  steak
+}
+
+fn end_of(step: Step) -> Int { step.at + seconds_for(step.action) }
+
+// Whether the cook's hands are free for the whole step.
+fn fits(step: Step, others: [Step]) -> Bool {
+  others.all(other => end_of(step) <= other.at or end_of(other) <= step.at)
+}
