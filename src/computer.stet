@@ -1,0 +1,69 @@
+// The computer's cook. It keeps a schedule for its steaks, and adds an order when one fits in.
+import ./grill { Patch }
+import ./kitchen { Action, Kitchen, order_ids }
+import ./orders { OrderId }
+import ./planner { any_flaws, plan }
+import ./schedule { Schedule, Step, finishes }
+
+pub type Computer { pub readonly schedule: Schedule = [] }
+
+pub fn Computer.new() -> Computer { Computer {} }
+
+// Chooses the computer's action, and leaves the steps that are to follow it in `schedule`.
+pub fn Computer.choose(edit self, kitchen: Kitchen) -> Action {
+  require kitchen.next_cook() == :computer
+
+  // It claims an order only with a schedule that finishes it, and all its other steaks too.
+  claim if result is :start(_, _) {
+    finishes(kitchen, :computer, [Step { at: kitchen.now(), action: result }] + @schedule)
+  }
+
+  if best_claim(kitchen) is some(steps) {
+    @schedule = copy steps[1..]
+    return steps[0].action
+  }
+
+  // The player may have taken a patch that it was counting on, or freed one that it lacked.
+  if not finishes(kitchen, :computer, @schedule) { @schedule = plan(kitchen, :computer, any_flaws) }
+
+  if @schedule.first() is some(step) and step.at == kitchen.now() {
+    action = @schedule.remove(0).action
+    if action is :start(_, _) { panic("the planner never claims an order") }
+    return action
+  }
+
+  // It waits a second at a time, so as to see a patch come free.
+  :wait(1)
+}
+
+// Returns a schedule that does this now, and then finishes all of the computer's steaks.
+fn schedule_starting_with(kitchen: Kitchen, action: Action) -> Schedule? {
+  var next = copy kitchen
+  next.act(action) catch _ { return none }
+  steps = [Step { at: kitchen.now(), action }] + plan(next, :computer, 0)
+  if finishes(kitchen, :computer, steps) { steps } else { none }
+}
+
+// Returns the schedule for the most attractive order that it can finish, beginning with the claim.
+fn best_claim(kitchen: Kitchen) -> Schedule? {
+  claim if result is some(steps) {
+    steps.size > 0 and steps[0].at == kitchen.now() and finishes(kitchen, :computer, steps)
+  }
+
+  var best: Schedule? = none, best_appeal = 0
+  for id in order_ids {
+    for patch in Patch.all {
+      steps = schedule_starting_with(kitchen, :start(id, patch)) else continue
+      appeal = appeal_of(kitchen, id, steps)
+      if best is none or appeal > best_appeal { (best, best_appeal) = (steps, appeal) }
+    }
+  }
+
+  best
+}
+
+// A dollar of tip is worth four seconds of grill time, and each step counts as two of those.
+fn appeal_of(kitchen: Kitchen, id: OrderId, steps: [Step]) -> Int {
+  rest = steps.first_where(step => step.action == :rest(id)) else panic("it finishes the order")
+  4 * kitchen.orders[id].tip - (rest.at - kitchen.now()) - 2 * steps.size
+}

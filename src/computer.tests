@@ -1,0 +1,96 @@
+import random
+import ./fixtures { after, kitchen_with, medium }
+import ./orders { Order, deal }
+
+// Lets the computer act until it's the player's turn, and returns what it did.
+fn computer_moves(edit kitchen: Kitchen, edit computer: Computer) -> List<Action> {
+  var actions = List<Action>()
+  while not kitchen.is_over() and kitchen.next_cook() == :computer {
+    action = computer.choose(kitchen)
+    kitchen.act(action)
+    actions.push(action)
+  }
+
+  actions
+}
+
+// Plays out the game with a player who does nothing more.
+fn left_alone(take kitchen: Kitchen, take computer: Computer) -> Kitchen {
+  while not kitchen.is_over() {
+    kitchen.act(if kitchen.next_cook() == :player { :wait(999) } else { computer.choose(kitchen) })
+  }
+
+  kitchen
+}
+
+// A player who grabs orders and patches at random, and so gets in the computer's way.
+fn meddle(kitchen: Kitchen, edit rng: random.Rng) -> Action {
+  loop {
+    id = rng.below(12)
+    patch = Patch.all[rng.below(Patch.all.size)]
+    action: Action = match rng.below(20) {
+      0 => :start(id, patch)
+      1 => :wait(1 + rng.below(5))
+      2..=4 => :turn(id)
+      5..=7 => :rest(id)
+      else => :move(id, patch)
+    }
+
+    if kitchen.refusal(action) is none { return action }
+  }
+}
+
+test "it takes the richer of two like orders" {
+  kitchen = after(kitchen_with([medium, Order { ..medium, tip: 20 }]), [:wait(1)])
+  var computer = Computer.new()
+  expect computer.choose(kitchen) == :start(1, :a)
+}
+
+test "it passes over a rich order that it can't finish on the patches that are left" {
+  rich = each(Order { ..medium, wish: :seared, tip: 99 }, Order { ..medium, due: 24, tip: 99 })
+  kitchen = after(kitchen_with([rich, medium, medium]), [:start(2, :a)])
+  var computer = Computer.new()
+  expect computer.choose(kitchen) == :start(1, :b)
+}
+
+test "it leaves an order that would spoil the steak that it has" {
+  // A rare steak on the hot patch has to be turned at once, and rested four seconds later.
+  rare = Order { grade: :rare, due: 10, tip: 30 }
+  var kitchen = after(kitchen_with([rare, medium]), [:wait(999)]), computer = Computer.new()
+  actions = computer_moves(edit kitchen, edit computer).filter(action => action is not :wait(_))
+  expect actions[..4] == [:start(0, :a), :turn(0), :rest(0), :start(1, :a)]
+}
+
+test "whatever the player has done, an order that it claims earns its full tip if left alone" (
+  seed: Int,
+  claims_before: u8,
+) {
+  var kitchen = Kitchen.new(deal(seed)), computer = Computer.new(), rng = random.new(seed)
+  var claims = 0
+  while not kitchen.is_over() {
+    if kitchen.next_cook() == :player {
+      kitchen.act(meddle(kitchen, edit rng))
+      continue
+    }
+
+    action = computer.choose(kitchen)
+    kitchen.act(action)
+    :start(_, _) = action else continue
+    if claims == claims_before % 5 {
+      end = left_alone(kitchen, computer)
+      for id in order_ids {
+        if kitchen.steak_of(:computer, id) is not none {
+          expect end.earned(:computer, id) == end.orders[id].tip
+        }
+      }
+    }
+
+    claims += 1
+  }
+}
+
+test "with the grill to itself, it serves at least five orders and spoils none" (seed: Int) {
+  end = left_alone(Kitchen.new(deal(seed)), Computer.new())
+  own = order_ids.filter(id => end.statuses[id].cook() == :computer)
+  expect own.size >= 5 and own.all(id => end.earned(:computer, id) == end.orders[id].tip)
+}
