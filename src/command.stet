@@ -1,0 +1,53 @@
+// Reads what the player types.
+import ./grill { Patch }
+import ./kitchen { Action, Pause, longest_wait }
+import ./orders { OrderId, order_count }
+
+pub type Command = act(Action) | look | help | quit
+
+pub table Mistake | message: Text {
+  unknown         | "I don't know that command. Type help for the list."
+  claim_usage     | "Name an order and a patch, as in: claim 3 b"
+  move_usage      | "Name an order and a patch, as in: move 3 a"
+  turn_usage      | "Name one order, as in: turn 3"
+  rest_usage      | "Name one order, as in: rest 3"
+  bad_order       | "The orders are numbered 1 to {order_count}."
+  bad_patch       | "The patches are A, B, C, D and E."
+  bad_pause       | "Wait from 1 to {longest_wait} seconds, as in: wait 5"
+}
+
+// A command may be cut to its first letter, and written in either case.
+pub fn parse(line: Str) -> Command {
+  lowered = line.lower_ascii()
+  words = lowered.words().list()
+  verb = words.first() else return :look
+  match (verb, words[1..]) {
+    ("claim" | "c", [id, patch]) => :act(:start(parse_order(id), parse_patch(patch)))
+    ("claim" | "c", _) => fail Mistake.claim_usage
+    ("move" | "m", [id, patch]) => :act(:move(parse_order(id), parse_patch(patch)))
+    ("move" | "m", _) => fail Mistake.move_usage
+    ("turn" | "t", [id]) => :act(:turn(parse_order(id)))
+    ("turn" | "t", _) => fail Mistake.turn_usage
+    ("rest" | "r", [id]) => :act(:rest(parse_order(id)))
+    ("rest" | "r", _) => fail Mistake.rest_usage
+    ("wait" | "w", [seconds]) => :act(:wait(parse_pause(seconds)))
+    ("wait" | "w", _) => fail Mistake.bad_pause
+    ("look" | "l", []) => :look
+    ("help" | "h" | "?", _) => :help
+    ("quit" | "q", []) => :quit
+    else => fail Mistake.unknown
+  }
+}
+
+fn parse_order(word: Str) -> OrderId {
+  number = word.trim_prefix("#").to_int() else fail Mistake.bad_order
+  if number < 1 or number > order_count { fail Mistake.bad_order }
+  number - 1
+}
+
+fn parse_patch(word: Str) -> Patch { Patch.from_name(word) else fail Mistake.bad_patch }
+
+fn parse_pause(word: Str) -> Pause {
+  seconds = word.to_int() else fail Mistake.bad_pause
+  Pause.of(seconds) else fail Mistake.bad_pause
+}

@@ -1,0 +1,20 @@
+test "each command, long and short" {
+  expect parse(each("claim 3 b", "c 3 B", "  CLAIM\t#3  b ")) == :act(:start(2, :b))
+  expect parse(each("move 12 e", "m 12 e")) == :act(:move(11, :e))
+}
+
+expect parse(each("turn 1", "t 1")) == :act(:turn(0))
+expect parse(each("rest 7", "r 7")) == :act(:rest(6))
+expect parse(each("wait 999", "w 999")) == :act(:wait(999))
+expect parse(each("look", "l", "", "  ")) == :look
+expect parse(each("help", "h", "?", "help me")) == :help
+expect parse(each("quit", "q")) == :quit
+
+expect parse(each("flip 3", "quit now", "é")) fails :unknown
+expect parse(each("claim", "claim 3", "claim 3 a b")) fails :claim_usage
+expect parse("move 3") fails :move_usage
+expect parse("turn") fails :turn_usage
+expect parse("rest 1 2") fails :rest_usage
+expect parse(each("t 0", "t 13", "t a", "t #", "t -9223372036854775808")) fails :bad_order
+expect parse(each("c 1 f", "m 1 1")) fails :bad_patch
+expect parse(each("w 0", "w -1", "w 1000", "w 99999999999999999999", "w 1 2")) fails :bad_pause
