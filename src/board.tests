@@ -1,0 +1,26 @@
+import ./fixtures { after, kitchen_with, medium }
+
+test "the board shows both cooks' steaks, the computer's plans and the open orders" {
+  orders = [
+    Order { ..medium, wish: :seared },
+    Order { grade: :medium_well, wish: :smoked, due: 104, tip: 20 },
+    Order { ..medium, due: 40 },
+  ]
+  kitchen = after(kitchen_with(orders), [:start(0, :a), :start(1, :d), :turn(0), :wait(5)])
+  steps = [Step { at: 15, action: :move(1, :b) }, Step { at: 40, action: :rest(1) }]
+  expect draw(kitchen, steps).join("\n") == """
+
+    == Second 8 == You $0, Remy $0 == Remy acts next at 11 ==
+    GRILL                                               DUE  TIP  DOWN + UP
+    A hot  +3  You   #1 medium 50-59, seared 6/6         60  $16  6 + 18 = 24
+    B warm +2  free
+    C warm +2  free
+    D cool +1  Remy  #2 medium-well 60-69, smoked 8/15  104  $20  8 + 0 = 8
+                        Remy will move to B at 15, rest at 40
+    E cool +1  free
+    OPEN ORDERS                                         DUE  TIP  HOT WARM COOL
+                     #3 medium 50-59                     40  $16  17s  25s    -
+    """
+}
+
+expect (dollars(-5), dollars(0), dollars(12)) == ("-$5", "$0", "$12")
