@@ -1,0 +1,93 @@
+// Says in words what has happened in the kitchen.
+import ./board { dollars, name_of, ticket }
+import ./grill { Steak }
+import ./kitchen { Action, Cook, Kitchen, Refusal, order_ids }
+import ./orders { Order, OrderId, fine }
+
+// Tells of an action, and of the diners who left before the next one. A wait isn't worth a line.
+pub fn tell(before: Kitchen, action: Action, after: Kitchen) -> List<Text> {
+  var events = List<(Int, Text)>()
+  if deed(before, action) is some(text) { events.push((before.now(), text)) }
+  for id in order_ids {
+    if before.statuses[id].is_final() { continue }
+    order = after.orders[id]
+    if after.statuses[id] is :late(cook) {
+      loss = "{name_of(cook)} {verb(cook, "lose")} {dollars(fine)}"
+      events.push((order.due + 1, "{ticket(id)} is overdue, and the diner walks out. {loss}."))
+    } else if after.statuses[id] == :unclaimed {
+      text = "There's no time left to cook {ticket(id)}, and the diner leaves."
+      events.push((order.last_call() + 1, text))
+    }
+  }
+
+  events.sorted_by(event => event.0).map(((at, text)) => "[{"{at}".pad_start(3)}] {text}")
+}
+
+fn verb(cook: Cook, stem: Str) -> Text {
+  if cook == :player { "{stem}" } else { "{stem}s" }
+}
+
+fn deed(kitchen: Kitchen, action: Action) -> Text? {
+  cook = kitchen.next_cook()
+  (stem, rest) = match action {
+    :start(id, patch) => ("claim", "{ticket(id)} and {verb(cook, "lay")} it on {patch.letter}.")
+    :turn(id) => ("turn", "{ticket(id)}.")
+    :move(id, patch) => ("move", "{ticket(id)} to {patch.letter}.")
+    :rest(id) => {
+      on = kitchen.steak_of(cook, id) else panic("the action was allowed")
+      ("rest", "{ticket(id)} at {on.steak.doneness()}: {review(kitchen.orders[id], on.steak)}")
+    }
+    :wait(_) => return none
+  }
+
+  "{name_of(cook)} {verb(cook, stem)} {rest}"
+}
+
+fn review(order: Order, steak: Steak) -> Text {
+  miss = order.miss(steak)
+  doneness = if miss < 0 { "underdone" } else { "overdone" }
+  if order.sends_back(steak) {
+    return "so {doneness} that it's sent back. Fine: {dollars(fine)}."
+  }
+
+  var flaws = List<Text>()
+  if miss != 0 { flaws.push(doneness) }
+  if not steak.is_even() { flaws.push("lopsided") }
+  if order.unmet_wish(steak) is some(wish) { flaws.push("not {wish.name}") }
+  tip = dollars(order.earnings(steak))
+  if flaws.is_empty() { return "perfect! Tip: {tip}." }
+  "{flaws.join(", ")}. Tip: {tip} of {dollars(order.tip)}."
+}
+
+pub fn explain(refusal: Refusal) -> Text {
+  match refusal {
+    :game_over => "The kitchen is closed."
+    :not_open(id) => "{ticket(id)} isn't an open order."
+    :not_yours(id) => "You don't have {ticket(id)} on the grill."
+    :patch_taken(patch) => "There's already a steak on {patch.letter}."
+  }
+}
+
+// The tips from each order, and who won.
+pub fn ending(kitchen: Kitchen) -> List<Text> {
+  verdict = match kitchen.leader() {
+    some(:player) => "You win! Remy does the dishes."
+    some(:computer) => "Remy wins. You do the dishes."
+    none => "It's a draw. You wash, and Remy dries."
+  }
+
+  [
+    "",
+    "== The kitchen is closed ==",
+    takings(kitchen, :player),
+    takings(kitchen, :computer),
+    verdict,
+  ]
+}
+
+fn takings(kitchen: Kitchen, cook: Cook) -> Text {
+  ids: List<OrderId> = order_ids.filter(id => kitchen.statuses[id].cook() == cook)
+  parts = ids.map(id => "{ticket(id)} {dollars(kitchen.earned(cook, id))}")
+  total = "{name_of(cook).pad_end(4)} {dollars(kitchen.tips(cook)).pad_start(4)}"
+  if parts.is_empty() { total } else { "{total}  ({parts.join(", ")})" }
+}
