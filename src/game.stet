@@ -1,0 +1,48 @@
+// One evening against the computer, seen from the player's turns.
+import ./board
+import ./computer { Computer }
+import ./kitchen { Action, Kitchen, seconds_for }
+import ./story
+
+pub type Game { pub readonly kitchen: Kitchen, computer: Computer }
+  // The player is only ever asked on their own turn.
+  claim @kitchen.is_over() or @kitchen.next_cook() == :player
+
+pub fn Game.new(take kitchen: Kitchen) -> Game {
+  require kitchen.next_cook() == :player
+
+  Game { kitchen, computer: Computer.new() }
+}
+
+// Takes the player's action and then all of the computer's, and returns what happened.
+pub fn Game.play(edit self, action: Action) -> List<Text> {
+  claim fails == ((old @kitchen).refusal(action) is not none)
+  claim if fails { self == old self }
+
+  var events = act_and_tell(edit @kitchen, action)
+  while not @kitchen.is_over() and @kitchen.next_cook() == :computer {
+    reply = @computer.choose(@kitchen)
+    told = act_and_tell(edit @kitchen, reply) catch _ { panic("the computer keeps to the rules") }
+    events.append(told)
+  }
+
+  events
+}
+
+fn act_and_tell(edit kitchen: Kitchen, action: Action) -> List<Text> {
+  before = copy kitchen
+  kitchen.act(action)
+  story.tell(before, action, kitchen)
+}
+
+// The board and the prompt, or the result if the game is over.
+pub fn Game.view(self) -> List<Text> {
+  if @kitchen.is_over() { return story.ending(@kitchen) }
+  var lines = board.draw(@kitchen, @computer.schedule)
+  lines.push(prompt)
+  lines
+}
+
+const prompt: Text =
+  "Your move: claim N PATCH {seconds_for(:start(0, :a))}s, turn N {seconds_for(:turn(0))}s, "
+    + "move N PATCH {seconds_for(:move(0, :a))}s, rest N {seconds_for(:rest(0))}s, wait, help"
