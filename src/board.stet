@@ -1,4 +1,5 @@
 // Draws the kitchen as lines of text, at most 80 columns wide.
+import ./cues { Window }
 import ./grill { Heat, Patch, Steak }
 import ./kitchen { Action, Cook, Grilling, Kitchen, order_ids }
 import ./orders { Order, OrderId }
@@ -22,7 +23,10 @@ pub fn draw(kitchen: Kitchen, computer_steps: [Step]) -> List<Text> {
     if order_ids.first_where(id => kitchen.statuses[id].patch() == patch) is some(id)
         and kitchen.statuses[id] is :grilling(on) {
       lines.push(steak_row(label, id, kitchen.orders[id], on))
-      if on.cook == :computer { lines.push(note(plans_for(id, computer_steps))) }
+      lines.push(note(match on.cook {
+        :player => advice(kitchen.orders[id], on, kitchen.now())
+        :computer => plans_for(id, computer_steps)
+      }))
     } else {
       lines.push("{label}  free")
     }
@@ -70,6 +74,27 @@ fn describe(id: OrderId, order: Order, steak: Steak) -> Text {
   }
 
   text
+}
+
+fn advice(order: Order, on: Grilling, now: Int) -> Text {
+  next = match cues.cue(order, on, now) {
+    :turn(window) => "turn {when(window, now)}"
+    :rest(window) => "rest {when(window, now)}"
+    :rest_lopsided(window) => "lopsided: rest {when(window, now)}"
+    :overdone => "overdone: rest NOW"
+    :too_slow => "too slow on this patch"
+  }
+
+  wish = order.unmet_wish(on.steak) else return "> {next}"
+  "> {next}; needs {wish.seconds - on.steak.seconds_at(wish.heat)}s more on {wish.heat.name}"
+}
+
+fn when(window: Window, now: Int) -> Text {
+  if window.from == now {
+    return if window.to == now { "NOW" } else { "NOW, or by {window.to}" }
+  }
+
+  if window.from == window.to { "at {window.from}" } else { "at {window.from}-{window.to}" }
 }
 
 fn plans_for(id: OrderId, steps: [Step]) -> Text {

@@ -13,6 +13,7 @@ test "the board shows both cooks' steaks, the computer's plans and the open orde
     == Second 8 == You $0, Remy $0 == Remy acts next at 11 ==
     GRILL                                               DUE  TIP  DOWN + UP
     A hot  +3  You   #1 medium 50-59, seared 6/6         60  $16  6 + 18 = 24
+                        > turn at 14-15
     B warm +2  free
     C warm +2  free
     D cool +1  Remy  #2 medium-well 60-69, smoked 8/15  104  $20  8 + 0 = 8
@@ -24,3 +25,10 @@ test "the board shows both cooks' steaks, the computer's plans and the open orde
 }
 
 expect (dollars(-5), dollars(0), dollars(12)) == ("-$5", "$0", "$12")
+
+test "advice says when to act, and what's left of the wish" {
+  on = Grilling { cook: :player, patch: :b, steak: Steak {}.cooked(:hot, 2).cooked(:warm, 9) }
+  expect advice(Order { ..medium, wish: :seared }, on, 11)
+    == "> turn NOW, or by 14; needs 4s more on hot"
+  expect advice(medium, on, 55) == "> too slow on this patch"
+}

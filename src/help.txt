@@ -14,4 +14,4 @@ The side that's down gains 3 doneness a second on hot, 2 on warm and 1 on cool.
 For the full tip, the two sides add up to the order's range and are within 10 of
 each other. A seared steak also needs 6s on hot, and a smoked one 15s on cool.
 Each flaw halves the tip. A steak that's late, or more than 10 outside its
-range, costs you $5.
+range, costs you $5. The > under your steak says what it needs if it stays put.

@@ -1,0 +1,68 @@
+// What a steak needs from its cook, so that the player can think about the schedule and not the
+// sums.
+import ./grill { Heat, Steak }
+import ./kitchen { Grilling, seconds_for }
+import ./orders { Order }
+
+// A run of seconds, including both ends.
+pub data Window { from: Int, to: Int }
+
+// The next thing to do for a steak that stays on its patch.
+pub type Cue =
+  | turn(Window)
+  | rest(Window)
+  | rest_lopsided(Window)  // It's too late to even it out.
+  | overdone
+  | too_slow  // It won't reach its grade here before it's due.
+
+pub fn cue(order: Order, on: Grilling, now: Int) -> Cue {
+  require now <= order.due
+
+  heat = on.patch.heat
+  if order.miss(on.steak) > 0 { return :overdone }
+  ripe = window_where(now, order.due, at => order.miss(on.steak.cooked(heat, at - now)) == 0)
+    else return :too_slow
+  if rest_window(order, on.steak, heat, now, now) is some(window) { return :rest(window) }
+
+  // The best times to turn are those that leave the most room for the rest.
+  rooms = List.filled_by(ripe.to - now + 1, delay => {
+    turned = on.steak.cooked(heat, delay).turned()
+    window = rest_window(order, turned, heat, now + delay, now + delay + seconds_for(:turn(0)))
+    if window is some(found) { found.to - found.from + 1 } else { 0 }
+  })
+
+  best = rooms.max()
+  turn = window_where(now, ripe.to, at => rooms[at - now] > 0 and rooms[at - now] == best)
+  if turn is some(window) { :turn(window) } else { :rest_lopsided(ripe) }
+}
+
+// When the steak, which is like this at `now`, will be both even and in its grade.
+fn rest_window(order: Order, steak: Steak, heat: Heat, now: Int, earliest: Int) -> Window? {
+  window_where(earliest, order.due, at => {
+    later = steak.cooked(heat, at - now)
+    order.miss(later) == 0 and later.is_even()
+  })
+}
+
+// The first run of seconds from `first` to `last` that pass the test.
+fn window_where(first: Int, last: Int, passes: fn(Int) -> Bool) -> Window? {
+  for from in first..=last {
+    if not passes(from) { continue }
+    var to = from
+    while to < last and passes(to + 1) { to += 1 }
+    return Window { from, to }
+  }
+
+  none
+}
+
+// Whether the steak should move to this heat: for its diner's wish, or once that's met, for speed.
+pub fn needs_heat(order: Order, on: Grilling, now: Int, heat: Heat) -> Bool {
+  require now <= order.due
+
+  if heat == on.patch.heat { return false }
+  if order.unmet_wish(on.steak) is some(wish) { return heat == wish.heat }
+  left = order.due - now
+  order.miss(on.steak.cooked(on.patch.heat, left)) < 0
+    and order.miss(on.steak.cooked(heat, left)) >= 0
+}

@@ -1,0 +1,39 @@
+import ./fixtures { medium }
+import ./grill { Patch }
+import ./orders { Grade }
+
+fn lying(patch: Patch, steak: Steak = Steak {}) -> Grilling {
+  Grilling { cook: :player, patch, steak }
+}
+
+test "the cues for a medium steak on a warm patch" {
+  expect cue(medium, lying(:b), 0) == :turn(Window { from: 12, to: 15 })
+  half = Steak {}.cooked(:warm, 13).turned()
+  expect cue(medium, lying(:b, half), 13) == :rest(Window { from: 25, to: 29 })
+  forgotten = Steak {}.cooked(:warm, 20)
+  expect cue(medium, lying(:b, forgotten), 20) == :rest_lopsided(Window { from: 25, to: 29 })
+  expect cue(medium, lying(:b, Steak {}.cooked(:warm, 30)), 30) == :overdone
+  expect cue(medium, lying(:b), 36) == :too_slow
+}
+
+test "following the cues, at either end of each window, earns the full tip" {
+  order = Order { grade: each(Grade.all), due: 100, tip: 10 }
+  patch = each(Patch.all)
+  :turn(turn) = cue(order, lying(patch), 0) else panic("a fresh steak has to be turned")
+  turned_at = each(turn.from, turn.to)
+  steak = Steak {}.cooked(patch.heat, turned_at).turned()
+  :rest(rest) = cue(order, lying(patch, steak), turned_at) else panic("one turn is enough")
+  expect order.earnings(steak.cooked(patch.heat, each(rest.from, rest.to) - turned_at)) == 10
+}
+
+test "a steak needs the heat of its wish first, and then any that would get it done in time" {
+  needed = [
+    (medium, 0),
+    (medium, 30),
+    (medium, 40),
+    (medium, 50),
+    (Order { ..medium, wish: :seared }, 30),
+    (Order { ..medium, wish: :smoked }, 30),
+  ].map(((order, now)) => Heat.all.filter(heat => needs_heat(order, lying(:d), now, heat)))
+  expect needed == [[], [:hot, :warm], [:hot], [], [:hot], []]
+}
