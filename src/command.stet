@@ -3,7 +3,7 @@ import ./grill { Patch }
 import ./kitchen { Action, Pause, longest_wait }
 import ./orders { OrderId, order_count }
 
-pub type Command = act(Action) | look | help | quit
+pub type Command = act(Action) | stand_by | look | help | quit
 
 pub table Mistake | message: Text {
   unknown         | "I don't know that command. Type help for the list."
@@ -30,6 +30,7 @@ pub fn parse(line: Str) -> Command {
     ("turn" | "t", _) => fail Mistake.turn_usage
     ("rest" | "r", [id]) => :act(:rest(parse_order(id)))
     ("rest" | "r", _) => fail Mistake.rest_usage
+    ("wait" | "w", []) => :stand_by
     ("wait" | "w", [seconds]) => :act(:wait(parse_pause(seconds)))
     ("wait" | "w", _) => fail Mistake.bad_pause
     ("look" | "l", []) => :look

@@ -6,6 +6,7 @@ test "each command, long and short" {
 expect parse(each("turn 1", "t 1")) == :act(:turn(0))
 expect parse(each("rest 7", "r 7")) == :act(:rest(6))
 expect parse(each("wait 999", "w 999")) == :act(:wait(999))
+expect parse(each("wait", "w")) == :stand_by
 expect parse(each("look", "l", "", "  ")) == :look
 expect parse(each("help", "h", "?", "help me")) == :help
 expect parse(each("quit", "q")) == :quit

@@ -1,8 +1,8 @@
 // What a steak needs from its cook, so that the player can think about the schedule and not the
 // sums.
-import ./grill { Heat, Steak }
-import ./kitchen { Grilling, seconds_for }
-import ./orders { Order }
+import ./grill { Heat, Patch, Steak }
+import ./kitchen { Cook, Grilling, Kitchen, order_ids, seconds_for }
+import ./orders { Order, OrderId }
 
 // A run of seconds, including both ends.
 pub data Window { from: Int, to: Int }
@@ -65,4 +65,30 @@ pub fn needs_heat(order: Order, on: Grilling, now: Int, heat: Heat) -> Bool {
   left = order.due - now
   order.miss(on.steak.cooked(on.patch.heat, left)) < 0
     and order.miss(on.steak.cooked(heat, left)) >= 0
+}
+
+// The cook's steaks that need this patch's heat.
+pub fn steaks_needing(kitchen: Kitchen, cook: Cook, patch: Patch) -> List<OrderId> {
+  order_ids.filter(id => {
+    kitchen.steak_of(cook, id) is some(on)
+      and needs_heat(kitchen.orders[id], on, kitchen.now(), patch.heat)
+  })
+}
+
+// Whether the cook should be turning, moving or resting one of their steaks in this second.
+pub fn is_needed(kitchen: Kitchen, cook: Cook) -> Bool {
+  Patch.all.any(
+    patch => kitchen.is_free(patch) and not steaks_needing(kitchen, cook, patch).is_empty()
+  )
+    or order_ids.any(id => {
+      kitchen.steak_of(cook, id) is some(on) and is_calling(kitchen.orders[id], on, kitchen.now())
+    })
+}
+
+fn is_calling(order: Order, on: Grilling, now: Int) -> Bool {
+  match cue(order, on, now) {
+    :turn(window) | :rest(window) | :rest_lopsided(window) => window.from == now
+    :overdone => true
+    :too_slow => now == order.due
+  }
 }

@@ -1,6 +1,8 @@
 // One evening against the computer, seen from the player's turns.
 import ./board
 import ./computer { Computer }
+import ./cues
+import ./grill { Patch }
 import ./kitchen { Action, Kitchen, seconds_for }
 import ./story
 
@@ -27,6 +29,17 @@ pub fn Game.play(edit self, action: Action) -> List<Text> {
   }
 
   events
+}
+
+// Waits a second at a time, until one of the player's steaks needs them or a patch comes free.
+pub fn Game.stand_by(edit self) -> List<Text> {
+  var events = List<Text>()
+  loop {
+    taken = Patch.all.filter(patch => not @kitchen.is_free(patch))
+    events.append(@play(:wait(1)))
+    has_freed = taken.any(patch => @kitchen.is_free(patch))
+    if has_freed or @kitchen.is_over() or cues.is_needed(@kitchen, :player) { return events }
+  }
 }
 
 fn act_and_tell(edit kitchen: Kitchen, action: Action) -> List<Text> {

@@ -1,7 +1,7 @@
 // Two Cooks and One Grill: reads the player's commands, a line at a time, and prints the game.
 import cli
 import io
-import ./command
+import ./command { Command }
 import ./game { Game }
 import ./kitchen { Kitchen }
 import ./orders
@@ -20,6 +20,18 @@ fn print_lines(lines: [Text]) {
   for line in lines { Console.print(line) }
 }
 
+fn obey(edit game: Game, typed: Command) {
+  match typed {
+    :act(action) => print_lines(game.play(action))
+    :stand_by => print_lines(game.stand_by())
+    :look => {}
+    :help => return Console.print(help)
+    :quit => return
+  }
+
+  print_lines(game.view())
+}
+
 // Plays until the game is over, the player quits or the input ends.
 fn run(seed: Int) {
   var game = Game.new(Kitchen.new(orders.deal(seed))), input = io.stdin()
@@ -34,19 +46,8 @@ fn run(seed: Int) {
       continue
     }
 
-    match typed {
-      :act(action) => {
-        events = game.play(action) catch refusal {
-          Console.print(story.explain(refusal))
-          continue
-        }
-
-        print_lines(events + game.view())
-      }
-      :look => print_lines(game.view())
-      :help => Console.print(help)
-      :quit => break
-    }
+    if typed == :quit { break }
+    obey(edit game, typed) catch refusal { Console.print(story.explain(refusal)) }
   }
 
   if not game.kitchen.is_over() {
