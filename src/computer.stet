@@ -1,4 +1,6 @@
-// The computer's cook. It keeps a schedule for its steaks, and adds an order when one fits in.
+// The computer's cook. It keeps a schedule for its steaks, adds an order when one fits in, and uses
+// any slack to keep the player off the patches that they need.
+import ./cues
 import ./grill { Patch }
 import ./kitchen { Action, Kitchen, order_ids }
 import ./orders { OrderId }
@@ -18,13 +20,15 @@ pub fn Computer.choose(edit self, kitchen: Kitchen) -> Action {
     finishes(kitchen, :computer, [Step { at: kitchen.now(), action: result }] + @schedule)
   }
 
-  if best_claim(kitchen) is some(steps) {
+  if (hog(kitchen) else best_claim(kitchen, Patch.all)) is some(steps) {
     @schedule = copy steps[1..]
     return steps[0].action
   }
 
   // The player may have taken a patch that it was counting on, or freed one that it lacked.
   if not finishes(kitchen, :computer, @schedule) { @schedule = plan(kitchen, :computer, any_flaws) }
+
+  if lingering(kitchen, @schedule) is some(steps) { @schedule = steps }
 
   if @schedule.first() is some(step) and step.at == kitchen.now() {
     action = @schedule.remove(0).action
@@ -45,14 +49,14 @@ fn schedule_starting_with(kitchen: Kitchen, action: Action) -> Schedule? {
 }
 
 // Returns the schedule for the most attractive order that it can finish, beginning with the claim.
-fn best_claim(kitchen: Kitchen) -> Schedule? {
+fn best_claim(kitchen: Kitchen, patches: [Patch]) -> Schedule? {
   claim if result is some(steps) {
     steps.size > 0 and steps[0].at == kitchen.now() and finishes(kitchen, :computer, steps)
   }
 
   var best: Schedule? = none, best_appeal = 0
   for id in order_ids {
-    for patch in Patch.all {
+    for patch in patches {
       steps = schedule_starting_with(kitchen, :start(id, patch)) else continue
       appeal = appeal_of(kitchen, id, steps)
       if best is none or appeal > best_appeal { (best, best_appeal) = (steps, appeal) }
@@ -66,4 +70,43 @@ fn best_claim(kitchen: Kitchen) -> Schedule? {
 fn appeal_of(kitchen: Kitchen, id: OrderId, steps: [Step]) -> Int {
   rest = steps.first_where(step => step.action == :rest(id)) else panic("it finishes the order")
   4 * kitchen.orders[id].tip - (rest.at - kitchen.now()) - 2 * steps.size
+}
+
+// Whether one of the player's steaks needs this patch, and no other free patch would do as well.
+fn is_wanted(kitchen: Kitchen, patch: Patch) -> Bool {
+  not cues.steaks_needing(kitchen, :player, patch).is_empty()
+    and not Patch.all.any(
+      other => other != patch and other.heat == patch.heat and kitchen.is_free(other)
+    )
+}
+
+// Returns a schedule that begins by taking a patch that the player needs, with a new steak if it
+// can, or else with one that's on the grill. It never gives up any of its own tips for that.
+fn hog(kitchen: Kitchen) -> Schedule? {
+  claim if result is some(steps) {
+    steps.size > 0 and steps[0].at == kitchen.now() and finishes(kitchen, :computer, steps)
+  }
+
+  wanted = Patch.all.filter(patch => kitchen.is_free(patch) and is_wanted(kitchen, patch))
+  if best_claim(kitchen, wanted) is some(steps) { return steps }
+  for id in order_ids {
+    on = kitchen.steak_of(:computer, id) else continue
+    if is_wanted(kitchen, on.patch) { continue }
+    for patch in wanted {
+      if schedule_starting_with(kitchen, :move(id, patch)) is some(steps) { return steps }
+    }
+  }
+
+  none
+}
+
+// If the step that's due is for a steak on a patch that the player needs, returns the schedule with
+// that step a second later, as long as it still works. A later turn makes room for a later rest.
+fn lingering(kitchen: Kitchen, steps: [Step]) -> Schedule? {
+  step = try steps.first()
+  :turn(id) | :move(id, _) | :rest(id) = step.action else return none
+  on = try kitchen.steak_of(:computer, id)
+  if step.at != kitchen.now() or not is_wanted(kitchen, on.patch) { return none }
+  delayed = [Step { ..step, at: step.at + 1 }] + steps[1..]
+  if finishes(kitchen, :computer, delayed) { delayed } else { none }
 }

@@ -61,6 +61,40 @@ test "it leaves an order that would spoil the steak that it has" {
   expect actions[..4] == [:start(0, :a), :turn(0), :rest(0), :start(1, :a)]
 }
 
+const seared = Order { ..medium, wish: :seared }
+
+test "it lays a new steak on the patch that the player needs" {
+  // The hot patch is the best one anyway, so this is about the last cool one.
+  smoked = Order { ..medium, wish: :smoked }
+  rare = Order { ..medium, grade: :rare }
+  opening = [Action.start(2, :d), :wait(6), :start(0, :b)]
+  var computer = Computer.new()
+  expect computer.choose(after(kitchen_with([smoked, rare, medium]), opening)) == :start(1, :e)
+  expect computer.choose(after(kitchen_with([medium, rare, medium]), opening)) == :start(1, :a)
+}
+
+test "it moves a steak onto the patch that the player needs, and still earns its tip" {
+  opening = [Action.start(0, :b), :start(1, :c), :wait(1)]
+  var computer = Computer.new()
+  expect computer.choose(after(kitchen_with([medium, medium]), opening)) == :wait(1)
+
+  var kitchen = after(kitchen_with([seared, medium]), opening)
+  expect computer_moves(edit kitchen, edit computer) == [:move(1, :a)]
+  expect left_alone(kitchen, computer).tips(:computer) == 16
+}
+
+test "it stays on a patch that the player needs for as long as its steak can stand" {
+  (order, doneness) = each((medium, 51), (seared, 57))
+  end = left_alone(after(kitchen_with([order, medium]), [:start(0, :b)]), Computer.new())
+  expect end.statuses[1] is :served(:computer, steak) and steak.doneness() == doneness
+  expect end.tips(:computer) == 16
+}
+
+test "when the player takes a patch that it counted on, it saves what it can" {
+  var kitchen = after(kitchen_with([medium, seared]), [:wait(1), :start(1, :b), :start(0, :a)])
+  expect left_alone(kitchen, Computer.new()).earned(:computer, 1) == 8
+}
+
 test "whatever the player has done, an order that it claims earns its full tip if left alone" (
   seed: Int,
   claims_before: u8,
