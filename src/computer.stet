@@ -66,10 +66,12 @@ fn best_claim(kitchen: Kitchen, patches: [Patch]) -> Schedule? {
   best
 }
 
-// A dollar of tip is worth four seconds of grill time, and each step counts as two of those.
+// A dollar of tip is worth twelve seconds of grill time. A planned move counts as $3 off, since the
+// player can take the patch first. These weights did well against a player who follows the cues.
 fn appeal_of(kitchen: Kitchen, id: OrderId, steps: [Step]) -> Int {
   rest = steps.first_where(step => step.action == :rest(id)) else panic("it finishes the order")
-  4 * kitchen.orders[id].tip - (rest.at - kitchen.now()) - 2 * steps.size
+  moves = steps.count(step => step.action is :move(_, _))
+  12 * (kitchen.orders[id].tip - 3 * moves) - (rest.at - kitchen.now())
 }
 
 // Whether one of the player's steaks needs this patch, and no other free patch would do as well.

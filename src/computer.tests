@@ -46,6 +46,13 @@ test "it takes the richer of two like orders" {
   expect computer.choose(kitchen) == :start(1, :a)
 }
 
+test "it takes a slightly poorer order over one that counts on a move" {
+  smoked = Order { ..medium, wish: :smoked, due: 35, tip: 18 }
+  kitchen = after(kitchen_with([smoked, medium]), [:wait(1)])
+  var computer = Computer.new()
+  expect computer.choose(kitchen) == :start(1, :a)
+}
+
 test "it passes over a rich order that it can't finish on the patches that are left" {
   rich = each(Order { ..medium, wish: :seared, tip: 99 }, Order { ..medium, due: 24, tip: 99 })
   kitchen = after(kitchen_with([rich, medium, medium]), [:start(2, :a)])
