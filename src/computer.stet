@@ -74,14 +74,6 @@ fn appeal_of(kitchen: Kitchen, id: OrderId, steps: [Step]) -> Int {
   12 * (kitchen.orders[id].tip - 3 * moves) - (rest.at - kitchen.now())
 }
 
-// Whether one of the player's steaks needs this patch, and no other free patch would do as well.
-fn is_wanted(kitchen: Kitchen, patch: Patch) -> Bool {
-  not cues.steaks_needing(kitchen, :player, patch).is_empty()
-    and not Patch.all.any(
-      other => other != patch and other.heat == patch.heat and kitchen.is_free(other)
-    )
-}
-
 // Returns a schedule that begins by taking a patch that the player needs, with a new steak if it
 // can, or else with one that's on the grill. It never gives up any of its own tips for that.
 fn hog(kitchen: Kitchen) -> Schedule? {
@@ -89,11 +81,12 @@ fn hog(kitchen: Kitchen) -> Schedule? {
     steps.size > 0 and steps[0].at == kitchen.now() and finishes(kitchen, :computer, steps)
   }
 
-  wanted = Patch.all.filter(patch => kitchen.is_free(patch) and is_wanted(kitchen, patch))
+  wanted =
+    Patch.all.filter(patch => kitchen.is_free(patch) and cues.depends_on(kitchen, :player, patch))
   if best_claim(kitchen, wanted) is some(steps) { return steps }
   for id in order_ids {
     on = kitchen.steak_of(:computer, id) else continue
-    if is_wanted(kitchen, on.patch) { continue }
+    if cues.depends_on(kitchen, :player, on.patch) { continue }
     for patch in wanted {
       if schedule_starting_with(kitchen, :move(id, patch)) is some(steps) { return steps }
     }
@@ -108,7 +101,7 @@ fn lingering(kitchen: Kitchen, steps: [Step]) -> Schedule? {
   step = try steps.first()
   :turn(id) | :move(id, _) | :rest(id) = step.action else return none
   on = try kitchen.steak_of(:computer, id)
-  if step.at != kitchen.now() or not is_wanted(kitchen, on.patch) { return none }
+  if step.at != kitchen.now() or not cues.depends_on(kitchen, :player, on.patch) { return none }
   delayed = [Step { ..step, at: step.at + 1 }] + steps[1..]
   if finishes(kitchen, :computer, delayed) { delayed } else { none }
 }

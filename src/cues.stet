@@ -75,6 +75,13 @@ pub fn steaks_needing(kitchen: Kitchen, cook: Cook, patch: Patch) -> List<OrderI
   })
 }
 
+// Whether one of the cook's steaks needs this patch, and no other free patch has the same heat.
+pub fn depends_on(kitchen: Kitchen, cook: Cook, patch: Patch) -> Bool {
+  has_spare =
+    Patch.all.any(other => other != patch and other.heat == patch.heat and kitchen.is_free(other))
+  not has_spare and not steaks_needing(kitchen, cook, patch).is_empty()
+}
+
 // Whether the cook should be turning, moving or resting one of their steaks in this second.
 pub fn is_needed(kitchen: Kitchen, cook: Cook) -> Bool {
   Patch.all.any(

@@ -7,7 +7,8 @@ Whoever is earlier on the clock acts next, and you win ties.
   turn 3     2s  put its other side down
   move 3 a   3s  shift it to patch A
   rest 3     4s  take it off and serve it, no later than its DUE second
-  wait 5     5s  do nothing. Plain wait lasts until you're needed or a patch frees
+  wait 5     5s  do nothing for that long
+  wait           do nothing until a steak needs you or a patch comes free
   look, help and quit are free. First letters will do: c 3 b
 
 The side that's down gains 3 doneness a second on hot, 2 on warm and 1 on cool.

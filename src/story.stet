@@ -1,5 +1,6 @@
 // Says in words what has happened in the kitchen.
 import ./board { dollars, name_of, ticket }
+import ./cues
 import ./grill { Steak }
 import ./kitchen { Action, Cook, Kitchen, Refusal, order_ids }
 import ./orders { Order, OrderId, fine }
@@ -8,6 +9,7 @@ import ./orders { Order, OrderId, fine }
 pub fn tell(before: Kitchen, action: Action, after: Kitchen) -> List<Text> {
   var events = List<(Int, Text)>()
   if deed(before, action) is some(text) { events.push((before.now(), text)) }
+  if hogged(before, action) is some(text) { events.push((before.now(), text)) }
   for id in order_ids {
     if before.statuses[id].is_final() { continue }
     order = after.orders[id]
@@ -41,6 +43,17 @@ fn deed(kitchen: Kitchen, action: Action) -> Text? {
   }
 
   "{name_of(cook)} {verb(cook, stem)} {rest}"
+}
+
+// Points it out when the computer takes a patch that one of the player's steaks needs.
+fn hogged(kitchen: Kitchen, action: Action) -> Text? {
+  :start(_, patch) | :move(_, patch) = action else return none
+  if kitchen.next_cook() != :computer or not cues.depends_on(kitchen, :player, patch) {
+    return none
+  }
+
+  needing = cues.steaks_needing(kitchen, :player, patch).map(id => ticket(id))
+  "You needed that patch for {needing.join(" and ")}, and Remy knows it."
 }
 
 fn review(order: Order, steak: Steak) -> Text {

@@ -41,6 +41,13 @@ test "each flaw is named" {
     == "[ 26] You rest #1 at 78: so overdone that it's sent back. Fine: $5."
 }
 
+test "the player is told when the computer takes a patch that they need" {
+  seared = Order { ..medium, wish: :seared }
+  expect told(seared, [:start(0, :b), :start(1, :a)]).last()
+    == "[  0] You needed that patch for #1, and Remy knows it."
+  expect told(seared, [:start(0, :b), :start(1, :c)]).size == 2
+}
+
 test "diners who leave during one wait are told in the order of time" {
   expect told(medium, [:start(0, :a), :wait(99), :wait(99)])[1..] == [
     "[ 44] There's no time left to cook #2, and the diner leaves.",
