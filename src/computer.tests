@@ -1,5 +1,5 @@
 import random
-import ./fixtures { after, kitchen_with, medium }
+import ./fixtures { after, kitchen_with, meddle, medium }
 import ./orders { Order, deal }
 
 // Lets the computer act until it's the player's turn, and returns what it did.
@@ -21,23 +21,6 @@ fn left_alone(take kitchen: Kitchen, take computer: Computer) -> Kitchen {
   }
 
   kitchen
-}
-
-// A player who grabs orders and patches at random, and so gets in the computer's way.
-fn meddle(kitchen: Kitchen, edit rng: random.Rng) -> Action {
-  loop {
-    id = rng.below(12)
-    patch = Patch.all[rng.below(Patch.all.size)]
-    action: Action = match rng.below(20) {
-      0 => :start(id, patch)
-      1 => :wait(1 + rng.below(5))
-      2..=4 => :turn(id)
-      5..=7 => :rest(id)
-      else => :move(id, patch)
-    }
-
-    if kitchen.refusal(action) is none { return action }
-  }
 }
 
 test "it takes the richer of two like orders" {

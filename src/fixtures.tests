@@ -1,4 +1,6 @@
-// Kitchens for the tests to start from.
+// Kitchens for the tests to start from, and a cook to play in them.
+import random
+import ./grill { Patch }
 import ./kitchen { Action, Kitchen }
 import ./orders { Order, order_count }
 
@@ -16,3 +18,20 @@ pub fn after(take kitchen: Kitchen, actions: [Action]) -> Kitchen {
 }
 
 pub const medium = Order { grade: :medium, due: 60, tip: 16 }
+
+// A cook who grabs orders and patches at random, and so gets in the rival's way.
+pub fn meddle(kitchen: Kitchen, edit rng: random.Rng) -> Action {
+  loop {
+    id = rng.below(12)
+    patch = Patch.all[rng.below(Patch.all.size)]
+    action: Action = match rng.below(20) {
+      0 => :start(id, patch)
+      1 => :wait(1 + rng.below(5))
+      2..=4 => :turn(id)
+      5..=7 => :rest(id)
+      else => :move(id, patch)
+    }
+
+    if kitchen.refusal(action) is none { return action }
+  }
+}

@@ -1,4 +1,5 @@
-import ./fixtures { kitchen_with, medium }
+import random
+import ./fixtures { kitchen_with, meddle, medium }
 import ./orders { Order, OrderId, deal }
 
 // The second at which a plain wait ends, after the player has claimed the first order.
@@ -33,4 +34,17 @@ test "plain waits never sleep through a steak's last second" (
   }
 
   expect last_chance == game.kitchen.orders[id].due
+}
+
+test "against a random player, the game reaches its end and every board fits the screen" (
+  seed: Int,
+) {
+  var game = Game.new(Kitchen.new(deal(seed))), rng = random.new(seed)
+  while not game.kitchen.is_over() {
+    expect game.view().all(line => line.size <= 80)
+    events = game.play(meddle(game.kitchen, edit rng))
+    expect events.all(line => line.size <= 80)
+  }
+
+  expect game.view().has("== The kitchen is closed ==")
 }

@@ -1,4 +1,6 @@
-import ./fixtures { after, kitchen_with, medium }
+import random
+import ./fixtures { after, kitchen_with, meddle, medium }
+import ./orders { deal }
 
 fn fresh() -> Kitchen { kitchen_with([medium, medium, medium]) }
 
@@ -45,4 +47,55 @@ test "what's refused" {
   expect kitchen.refusal(:move(0, :a)) == :patch_taken(:a)
   expect kitchen.refusal(each(Action.turn(1), Action.move(1, :c), Action.rest(1))) == :not_yours(1)
   expect kitchen.refusal(:rest(2)) == :not_yours(2)
+}
+
+// A plain model of one order, which replays a game's actions a second at a time. Returns the
+// doneness of the side that was down and of the other as it was served, or none if it never was.
+fn model_plate(log: [(Int, Action)], id: OrderId, due: Int) -> (Int, Int)? {
+  rates = [3, 2, 2, 1, 1]
+  var down = 0, up = 0, rate = 0
+  for second in 0..=due {
+    for (at, action) in log {
+      if at != second { continue }
+      match action {
+        :start(of, patch) | :move(of, patch) if of == id => rate = rates[Int(patch)]
+        :turn(of) if of == id => (down, up) = (up, down)
+        :rest(of) if of == id => return (down, up)
+        else => {}
+      }
+    }
+
+    down += rate
+  }
+
+  none
+}
+
+test "two random cooks take the turns and serve the steaks that a plain model does" (seed: Int) {
+  var kitchen = Kitchen.new(deal(seed)), rng = random.new(seed)
+  var log = List<(Int, Action)>(), clocks = [0, 0]
+  while not kitchen.is_over() {
+    turn = if clocks[1] < clocks[0] { 1 } else { 0 }
+    expect kitchen.next_cook() == [Cook.player, Cook.computer][turn]
+    action = meddle(kitchen, edit rng)
+    log.push((clocks[turn], action))
+    clocks[turn] += match action {
+      :start(_, _) => 6
+      :turn(_) => 2
+      :move(_, _) => 3
+      :rest(_) => 4
+      :wait(seconds) => seconds
+    }
+
+    kitchen.act(action)
+  }
+
+  for id in order_ids {
+    plate: (Int, Int)? = match kitchen.statuses[id] {
+      :served(_, steak) => (steak.down.doneness(), steak.up.doneness())
+      else => none
+    }
+
+    expect plate == model_plate(log, id, kitchen.orders[id].due)
+  }
 }
