@@ -15,3 +15,14 @@ SPEC.md is a short brief, so the numbers in the game are ours. These readings co
 5. The computer claims an order only when it has a schedule that would currently finish it.
 6. A command that's refused costs me nothing.
 7. The game always ends.
+
+## Other rules
+- All twelve orders are open from second 0, numbered by when they're due. Each evening has four seared and three smoked, and each order can earn its full tip on an empty grill.
+- An open order goes, at no cost to anyone, once even the hot patch couldn't cook it in time.
+- A steak that's still on the grill after its due second is binned, which frees its patch.
+- A halved tip is rounded down. Level tips are a draw.
+- The game ends when no order is open or on the grill.
+- A wait is from 1 to 999 seconds, and one with a number isn't cut short.
+- An empty line shows the board again. `quit` or the end of the input leaves the game with no winner, and exits with 0.
+- The computer hogs a patch only when one of the player's steaks on the grill needs it, and only if its own schedule still earns every tip.
+- When its schedule is spoiled, the computer settles for a smaller tip, and claims nothing more until it can promise the full tip on all that it holds.
