@@ -234,6 +234,9 @@ pub fn Kitchen.tips(self, cook: Cook) -> Int { order_ids.sum(id => @earned(cook,
 
 pub const order_ids: [OrderId; order_count] = [0, 1, 2, 3, 4, 5, 6, 7, 8, 9, 10, 11]
 
+// So the tips count each order exactly once.
+claim every id: OrderId { order_ids[id] == id }
+
 // The cook with more tips, or none if they're level.
 pub fn Kitchen.leader(self) -> Cook? {
   claim every cook: Cook { (result == cook) == (@tips(cook) > @tips(cook.rival())) }
