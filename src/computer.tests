@@ -73,6 +73,22 @@ test "it moves a steak onto the patch that the player needs, and still earns its
   expect left_alone(kitchen, computer).tips(:computer) == 16
 }
 
+test "it doesn't hog a patch while another of the same heat is free" {
+  smoked = Order { ..medium, wish: :smoked }
+  opening = [Action.start(0, :b), :start(1, :c), :wait(1)]
+  var computer = Computer.new()
+  expect computer.choose(after(kitchen_with([smoked, medium]), opening)) == :wait(1)
+}
+
+test "it doesn't leave one patch that the player needs to hog another" {
+  // The player needs the hot patch, which is free, and the cool one that the computer is on.
+  smoked = Order { ..medium, wish: :smoked }
+  opening = [Action.start(0, :d), :start(2, :e), :start(1, :b), :wait(1), :wait(1)]
+  var computer = Computer.new()
+  expect computer.choose(after(kitchen_with([seared, smoked, medium]), opening)) == :wait(1)
+  expect computer.choose(after(kitchen_with([seared, medium, medium]), opening)) == :move(2, :a)
+}
+
 test "it stays on a patch that the player needs for as long as its steak can stand" {
   (order, doneness) = each((medium, 51), (seared, 57))
   end = left_alone(after(kitchen_with([order, medium]), [:start(0, :b)]), Computer.new())
@@ -83,6 +99,14 @@ test "it stays on a patch that the player needs for as long as its steak can sta
 test "when the player takes a patch that it counted on, it saves what it can" {
   var kitchen = after(kitchen_with([medium, seared]), [:wait(1), :start(1, :b), :start(0, :a)])
   expect left_alone(kitchen, Computer.new()).earned(:computer, 1) == 8
+}
+
+test "it serves a steak with two or three flaws, and only gives up on one that would be fined" {
+  // The player keeps the hot patch, and the computer's steak cooks unturned until it's next free.
+  (busy_until, earned) = each((15, 8), (25, 4), (30, 2), (35, -5))
+  opening = [Action.start(0, :a), :start(1, :b), :wait(999), :wait(busy_until - 6)]
+  kitchen = after(kitchen_with([medium, seared]), opening)
+  expect left_alone(kitchen, Computer.new()).earned(:computer, 1) == earned
 }
 
 test "whatever the player has done, an order that it claims earns its full tip if left alone" (

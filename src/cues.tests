@@ -1,4 +1,4 @@
-import ./fixtures { medium }
+import ./fixtures { after, kitchen_with, medium }
 import ./grill { Patch }
 import ./orders { Grade }
 
@@ -36,4 +36,13 @@ test "a steak needs the heat of its wish first, and then any that would get it d
     (Order { ..medium, wish: :smoked }, 30),
   ].map(((order, now)) => Heat.all.filter(heat => needs_heat(order, lying(:d), now, heat)))
   expect needed == [[], [:hot, :warm], [:hot], [], [:hot], []]
+}
+
+test "a cook depends on a patch only when no other of its heat is free" {
+  kitchen = after(kitchen_with([Order { ..medium, wish: :smoked }, medium]), [:start(0, :b)])
+  expect not Patch.all.any(patch => depends_on(kitchen, :player, patch))
+
+  crowded = after(kitchen, [:start(1, :d)])
+  expect Patch.all.filter(patch => depends_on(crowded, :player, patch)) == [:e]
+  expect not Patch.all.any(patch => depends_on(crowded, :computer, patch))
 }

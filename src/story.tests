@@ -48,6 +48,13 @@ test "the player is told when the computer takes a patch that they need" {
   expect told(seared, [:start(0, :b), :start(1, :c)]).size == 2
 }
 
+test "but not while another patch of that heat is free, or when they take it themselves" {
+  smoked = Order { ..medium, wish: :smoked }
+  expect told(smoked, [:start(0, :b), :start(1, :d)]).size == 2
+  seared = Order { ..medium, wish: :seared }
+  expect told(seared, [:start(0, :b), :wait(99), :move(0, :a)]).size == 2
+}
+
 test "diners who leave during one wait are told in the order of time" {
   expect told(medium, [:start(0, :a), :wait(99), :wait(99)])[1..] == [
     "[ 44] There's no time left to cook #2, and the diner leaves.",
