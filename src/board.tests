@@ -24,6 +24,13 @@ test "the board shows both cooks' steaks, the computer's plans and the open orde
     """
 }
 
+test "an open order shows a time for as long as it could be done by its due second" {
+  (now, times) = each((35, "17s  25s    -"), (36, "17s    -    -"), (43, "17s    -    -"))
+  expect open_row(0, medium, now).ends_with(times)
+}
+
+expect plans_for(0, [Step { at: 9, action: :rest(1) }]) == "Remy has given up on it"
+
 expect (dollars(-5), dollars(0), dollars(12)) == ("-$5", "$0", "$12")
 
 test "advice says when to act, and what's left of the wish" {

@@ -48,3 +48,62 @@ test "against a random player, the game reaches its end and every board fits the
 
   expect game.view().has("== The kitchen is closed ==")
 }
+
+// Something that Remy does or will do, such as (10, "turn", "#2", "") or (15, "move", "#2", "B").
+type Deed = (Int, Text, Text, Text)
+
+// Reads Remy's plans off the board, in the order of time.
+fn plans_on(lines: [Text]) -> List<Deed> {
+  var deeds = List<Deed>()
+  for row, line in lines {
+    plans = line.trim().strip_prefix("Remy will ") else continue
+    ticket = lines[row - 1].words().first_where(word => word.starts_with("#")) else panic("a steak")
+    for plan in plans.split_text(", ") {
+      words = plan.words().list()
+      at = words.last()?.to_int() else panic("a plan ends with its second")
+      deeds.push((at, words[0], ticket, if words[0] == "move" { words[2] } else { "" }))
+    }
+  }
+
+  deeds.sorted()
+}
+
+// Reads a line such as "[ 15] Remy moves #2 to B."
+fn deed_in(event: Str) -> Deed? {
+  ["Remy", verb, ticket, ..] = event[6..].trim_suffix(".").words().list() else return none
+  patch = if verb == "moves" { event[event.size - 2..event.size - 1] } else { "" }
+  (try event[1..4].trim().to_int(), verb.trim_suffix("s"), ticket, patch)
+}
+
+test "from one claim to the next, Remy does just what the board said that it would" {
+  var game = Game.new(Kitchen.new(deal(each(0..12)))), shown = List<Deed>()
+  while not game.kitchen.is_over() {
+    for deed in game.play(:wait(1)).filter_map(event => deed_in(event)) {
+      if deed.1 == "claim" {
+        expect shown.all(plan => plan.0 >= deed.0)
+        shown = plans_on(game.view())
+      } else {
+        expect shown.first() == deed
+        shown.remove(0)
+      }
+    }
+
+    expect plans_on(game.view()) == shown
+  }
+
+  expect shown.is_empty()
+}
+
+test "the board shows Remy's new schedule once the player has taken a patch that it counted on" {
+  // A cool patch alone would be too slow for this steak, so Remy starts it on hot and plans a move.
+  smoked = Order { ..medium, wish: :smoked, due: 35, tip: 30 }
+  var game = Game.new(kitchen_with([smoked, medium]))
+  _ = game.play(:wait(1))
+  expect plans_on(game.view()).has((12, "move", "#1", "D"))
+
+  _ = game.play(:start(1, :d))
+  shown = plans_on(game.view())
+  expect shown.has((12, "move", "#1", "E"))
+  expect game.play(:wait(999)).filter_map(event => deed_in(event)) == shown
+  expect game.kitchen.tips(:computer) == 30
+}
