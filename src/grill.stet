@@ -27,6 +27,8 @@ pub fn Side.seconds_at(self, heat: Heat) -> Int {
 }
 
 pub fn Side.doneness(self) -> Int {
+  claim result == 3 * @hot + 2 * @warm + @cool
+
   @hot * Heat.hot.rate + @warm * Heat.warm.rate + @cool * Heat.cool.rate
 }
 
@@ -58,6 +60,7 @@ pub fn Steak.cooked(self, heat: Heat, seconds: Size) -> Steak {
 }
 
 pub fn Steak.turned(self) -> Steak {
+  claim result.down == @up and result.up == @down
   claim every heat: Heat { result.seconds_at(heat) == @seconds_at(heat) }
 
   Steak { down: @up, up: @down }

@@ -1,5 +1,5 @@
 // The rules of the duel. Both cooks change the kitchen through `act`, and in no other way.
-import ./grill { Heat, Patch, Steak }
+import ./grill { Heat, Patch, Side, Steak }
 import ./orders { Order, OrderId, fine, order_count }
 
 pub type Cook = player | computer
@@ -146,6 +146,21 @@ pub fn Kitchen.act(edit self, action: Action) {
   claim if succeeds { @clock(actor) == before.clock(actor) + seconds_for(action) }
   claim @clock(actor.rival()) == before.clock(actor.rival())
 
+  // The action does just what it says to the order that it names, and then only time passes.
+  claim if succeeds {
+    every id in 0..order_count {
+      was = just_after(before.statuses[id], id, actor, action)
+      is_left_alone(@orders[id], was, @statuses[id], before.now(), @now())
+    }
+  }
+
+  // No steak is binned while it could still be served, and nobody is handed an order unasked.
+  claim every id in 0..order_count {
+    (before.statuses[id].is_final() or @statuses[id] is not :late(_) or @now() > @orders[id].due)
+      and (@statuses[id].cook() == before.statuses[id].cook()
+        or (@statuses[id].cook() == actor and action is :start(of, _) and of == id))
+  }
+
   // Each steak on the grill gains exactly the seconds that passed, at the heat of its patch.
   claim every id in 0..order_count {
     if @statuses[id] is :grilling(on) {
@@ -202,6 +217,40 @@ pub fn Kitchen.act(edit self, action: Action) {
   }
 }
 
+// An order's status in the second that the cook starts an action that's allowed.
+spec fn just_after(status: Status, id: Int, cook: Cook, action: Action) -> Status {
+  match (action, status) {
+    (:start(of, patch), _) if of == id => :grilling(Grilling { cook, patch, steak: Steak {} })
+    (:turn(of), :grilling(on)) if of == id => {
+      :grilling(Grilling { ..on, steak: Steak { down: on.steak.up, up: on.steak.down } })
+    }
+    (:move(of, patch), :grilling(on)) if of == id => :grilling(Grilling { ..on, patch })
+    (:rest(of), :grilling(on)) if of == id => :served(cook, on.steak)
+    else => status
+  }
+}
+
+// Whether an order that `was` like this in one second, and that nobody touched, has this `status`
+// in another.
+spec fn is_left_alone(order: Order, was: Status, status: Status, from: Int, to: Int) -> Bool {
+  match was {
+    :open => status == if 3 * (order.due - to) >= order.grade.low { :open } else { :unclaimed }
+    :grilling(on) if to > order.due => status == :late(on.cook)
+    :grilling(on) => {
+      status is :grilling(later)
+        and (later.cook, later.patch, later.steak.up) == (on.cook, on.patch, on.steak.up)
+        and has_gained(on.steak.down, later.steak.down, on.patch.heat, to - from)
+    }
+    :served(_, _) | :late(_) | :unclaimed => status == was
+  }
+}
+
+spec fn has_gained(was: Side, side: Side, heat: Heat, seconds: Int) -> Bool {
+  side.hot == was.hot + (if heat == :hot { seconds } else { 0 })
+    and side.warm == was.warm + (if heat == :warm { seconds } else { 0 })
+    and side.cool == was.cool + (if heat == :cool { seconds } else { 0 })
+}
+
 spec fn seconds_so_far(status: Status, heat: Heat) -> Int {
   if status is :grilling(on) { on.steak.seconds_at(heat) } else { 0 }
 }
@@ -222,6 +271,14 @@ pub fn Kitchen.earned(self, cook: Cook, id: OrderId) -> Int {
   // Only an order's own cook gains or loses by it, and only a steak that was served earns anything.
   claim result == 0 or @statuses[id].cook() == cook
   claim if result > 0 { @statuses[id] is :served(_, _) and result <= @orders[id].tip }
+
+  // A cook gets all that their steak earned, and loses $5 for one that was binned.
+  claim if @statuses[id] is :served(by, steak) and by == cook {
+    result == @orders[id].earnings(steak)
+  }
+
+  claim if @statuses[id] == :late(cook) { result == -5 }
+  claim if not @statuses[id].is_final() { result == 0 }
 
   match @statuses[id] {
     :served(by, steak) if by == cook => @orders[id].earnings(steak)

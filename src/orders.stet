@@ -63,12 +63,22 @@ pub fn Order.earnings(self, steak: Steak) -> Int {
     result == -5
   }
 
+  // Each flaw halves the tip, rounded down.
+  claim result == -5 or result == @tip / [1, 2, 4, 8][flaw_count(self, steak)]
+
   if @sends_back(steak) { return -fine }
   var tip: Int = @tip
   if @miss(steak) != 0 { tip /= 2 }
   if not steak.is_even() { tip /= 2 }
   if @unmet_wish(steak) is not none { tip /= 2 }
   tip
+}
+
+spec fn flaw_count(order: Order, steak: Steak) -> Int {
+  Int(not order.grade.low <= steak.doneness() < order.grade.low + 10)
+    + Int(not -10 <= steak.down.doneness() - steak.up.doneness() <= 10)
+    + Int(order.wish == :seared and steak.seconds_at(:hot) < 6)
+    + Int(order.wish == :smoked and steak.seconds_at(:cool) < 15)
 }
 
 // The seconds that a fresh steak needs at this heat to reach the grade.
