@@ -4,7 +4,7 @@ import ./grill { Patch }
 import ./kitchen { Action, Kitchen }
 import ./orders { Order, order_count }
 
-// A kitchen with these orders first. The rest are due at once, so they go when any time passes.
+// A kitchen with these orders first. The rest are due at once, so they're gone from the start.
 pub fn kitchen_with(first: [Order]) -> Kitchen {
   var orders = [Order { grade: :rare, due: 0, tip: 8 }; order_count]
   for id, order in first { orders[id] = order }

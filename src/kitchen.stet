@@ -1,4 +1,5 @@
 // The rules of the duel. Both cooks change the kitchen through `act`, and in no other way.
+import arrays
 import ./grill { Heat, Patch, Side, Steak }
 import ./orders { Order, OrderId, fine, order_count }
 
@@ -82,9 +83,15 @@ pub type Kitchen {
   claim every id in 0..order_count {
     @statuses[id].is_final() or min(@player_clock, @computer_clock) <= @orders[id].due
   }
+  // An order is only open while the hot patch could still cook it in time.
+  claim every id in 0..order_count {
+    if @statuses[id] == :open {
+      3 * (@orders[id].due - min(@player_clock, @computer_clock)) >= @orders[id].grade.low
+    }
+  }
 
 pub fn Kitchen.new(orders: [Order; order_count]) -> Kitchen {
-  Kitchen { orders, statuses: [Status.open; order_count] }
+  Kitchen { orders, statuses: arrays.map(orders, order => Status.open.aged(order, 0, 0)) }
 }
 
 // The second at which the cook is next free.
@@ -147,12 +154,7 @@ pub fn Kitchen.act(edit self, action: Action) {
   claim @clock(actor.rival()) == before.clock(actor.rival())
 
   // The action does just what it says to the order that it names, and then only time passes.
-  claim if succeeds {
-    every id in 0..order_count {
-      was = just_after(before.statuses[id], id, actor, action)
-      is_left_alone(@orders[id], was, @statuses[id], before.now(), @now())
-    }
-  }
+  claim if succeeds { is_next(before, action, self) }
 
   // No steak is binned while it could still be served, and nobody is handed an order unasked.
   claim every id in 0..order_count {
@@ -215,6 +217,19 @@ pub fn Kitchen.act(edit self, action: Action) {
   for id in 0..order_count {
     @statuses[id] = statuses[id].aged(@orders[id], now - began, now)
   }
+}
+
+// Whether `after` is the kitchen at the next turn, once the cook in `before` has done this.
+pub spec fn is_next(before: Kitchen, action: Action, after: Kitchen) -> Bool {
+  actor = before.next_cook()
+  before.refusal(action) is none
+    and after.orders == before.orders
+    and after.clock(actor) == before.clock(actor) + seconds_for(action)
+    and after.clock(actor.rival()) == before.clock(actor.rival())
+    and every id in 0..order_count {
+      was = just_after(before.statuses[id], id, actor, action)
+      is_left_alone(before.orders[id], was, after.statuses[id], before.now(), after.now())
+    }
 }
 
 // An order's status in the second that the cook starts an action that's allowed.

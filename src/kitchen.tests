@@ -39,6 +39,11 @@ test "an order is gone once even the hot patch is too slow for it" {
   expect gone.statuses[0] == :unclaimed and gone.is_over() and gone.leader() is none
 }
 
+test "an order that could never be cooked in time is never open" {
+  kitchen = kitchen_with([Order { ..medium, due: 16 }, Order { ..medium, due: 17 }])
+  expect kitchen.statuses[..2] == [:unclaimed, :open]
+}
+
 test "what's refused" {
   kitchen = after(fresh(), [:start(0, :a), :start(1, :b)])
   expect kitchen.refusal(:start(1, :c)) == :not_open(1)

@@ -1,6 +1,7 @@
 // A cook's schedule, and the check that it works. The check plays it out under the kitchen's own
 // rules, so it doesn't depend on how the schedule was found.
 import ./kitchen { Action, Cook, Kitchen, longest_wait, order_ids }
+import ./outlook { outlook_of, would_finish }
 
 pub data Step { at: Int, action: Action }
 
@@ -10,14 +11,43 @@ pub type Schedule = List<Step>
 // Returns the kitchen as it would be after the last step, if the rival only ever waited. Returns
 // none if a step would be refused, or the cook would still be busy when it's due.
 pub fn rehearse(take kitchen: Kitchen, cook: Cook, steps: [Step]) -> Kitchen? {
-  for step in steps {
+  spec expected = outlook_of(old kitchen, cook).following(steps)
+
+  claim (result is none) == (expected is none)
+  claim if result is some(end) {
+    expected == outlook_of(end, cook) and end.orders == (old kitchen).orders
+  }
+
+  for done, step in steps {
+    invariant outlook_of(kitchen, cook).following(steps[done..]) == expected
+
     if step.at < kitchen.clock(cook) { return none }
+    spec then = outlook_of(kitchen, cook).until(step.at)
+    prove steps[done..][1..] == steps[done + 1..]
+    prove expected
+      == if then.allows(step.action) {
+        then.after(step.action).following(steps[done + 1..])
+      } else {
+        none
+      }
+
     while kitchen.next_cook() != cook or kitchen.now() < step.at {
+      invariant kitchen.clock(cook) <= step.at
+      invariant outlook_of(kitchen, cook).until(step.at) == then
+
       pause = if kitchen.next_cook() == cook { step.at - kitchen.now() } else { longest_wait }
-      kitchen.act(:wait(min(pause, longest_wait))) catch _ { return none }
+      wait = Action.wait(min(pause, longest_wait))
+      spec before = kitchen
+      proof outlook.nothing_once_over(kitchen, cook, step.at, step.action)
+      kitchen.act(wait) catch _ { return none }
+      proof outlook.either_waits(before, wait, kitchen, cook, step.at)
     }
 
+    spec before = kitchen
+    proof outlook.allows_the_same(kitchen, step.action)
+    proof outlook.no_idling(kitchen, cook)
     kitchen.act(step.action) catch _ { return none }
+    proof outlook.own_action(before, step.action, kitchen)
   }
 
   kitchen
@@ -26,7 +56,10 @@ pub fn rehearse(take kitchen: Kitchen, cook: Cook, steps: [Step]) -> Kitchen? {
 // Whether the steps earn the full tip on every order that they claim, and on every steak that the
 // cook has on the grill.
 pub fn finishes(kitchen: Kitchen, cook: Cook, steps: [Step]) -> Bool {
+  claim result == would_finish(kitchen, cook, steps)
+
   end = rehearse(kitchen, cook, steps) else return false
+  proof outlook.perfect_is_the_full_tip(end, cook)
   order_ids.all(id => {
     is_in_hand = not kitchen.statuses[id].is_final() and end.statuses[id].cook() == cook
     not is_in_hand or end.earned(cook, id) == kitchen.orders[id].tip

@@ -8,8 +8,7 @@ fn told(order: Order, actions: [Action]) -> List<Text> {
     kitchen = next
   }
 
-  // The fixture's spare orders all leave at once.
-  lines.filter(line => not line.starts_with("[ -"))
+  lines
 }
 
 test "a perfect steak, and a diner who leaves" {
