@@ -126,6 +126,10 @@ pub spec fn Outlook.following(self, steps: [Step]) -> Outlook? {
   @until(step.at).after(step.action).following(steps[1..])
 }
 
+pub spec fn can_follow(kitchen: Kitchen, cook: Cook, steps: [Step]) -> Bool {
+  outlook_of(kitchen, cook).following(steps) is not none
+}
+
 // Whether the steps can be followed, and leave the cook no steak on the grill and none spoiled, of
 // all the orders that are still to be settled.
 pub spec fn would_finish(kitchen: Kitchen, cook: Cook, steps: [Step]) -> Bool {

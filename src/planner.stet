@@ -2,8 +2,11 @@
 // time, with at most one move and one turn for each, so it can miss a schedule that exists.
 import ./grill { Patch, Steak }
 import ./kitchen { Action, Cook, Grilling, Kitchen, order_ids, seconds_for }
-import ./orders { OrderId }
+import ./orders { OrderId, order_count }
+import ./outlook { Outlook, can_follow, outlook_of }
 import ./schedule { Schedule, Step, rehearse }
+
+part proofs/planner
 
 // A steak can be a grade off, lopsided and without its wish, and still earn something.
 pub const any_flaws = 3
@@ -11,10 +14,18 @@ pub const any_flaws = 3
 // Returns the best-paid schedule that it finds, in which no steak has more than `max_flaws`. A
 // steak that it can't serve is left out.
 pub fn plan(kitchen: Kitchen, cook: Cook, max_flaws: Int) -> Schedule {
+  // No step is refused or comes too soon, if the rival only waits. None of them claims an order.
+  claim can_follow(kitchen, cook, result)
+  claim every step in result { step.action is not :start(_, _) }
+
   ids = order_ids.filter(id => kitchen.steak_of(cook, id) is not none)
+  prove every id: OrderId { order_ids.count_of(id) == 1 }
+  prove every id in ids { ids.count_of(id) == 1 }
 
   // Whichever steak is booked first gets its pick of the cook's time, so each has a go at that.
   drafts = List.filled_by(ids.size, first => {
+    prove ids == ids[..first] + ids[first..]
+    prove is_permutation(ids[first..] + ids[..first], ids)
     book_in_order(kitchen, cook, ids[first..] + ids[..first], max_flaws)
   })
 
@@ -22,23 +33,42 @@ pub fn plan(kitchen: Kitchen, cook: Cook, max_flaws: Int) -> Schedule {
 }
 
 fn tips_after(kitchen: Kitchen, cook: Cook, steps: [Step]) -> Int {
+  proved require can_follow(kitchen, cook, steps)
+
   end = rehearse(kitchen, cook, steps) else panic("the planner only books steps that are allowed")
   end.tips(cook)
 }
 
 fn book_in_order(kitchen: Kitchen, cook: Cook, ids: [OrderId], max_flaws: Int) -> Schedule {
+  proved require every id in ids {
+    ids.count_of(id) == 1 and kitchen.steak_of(cook, id) is not none
+  }
+
+  claim can_follow(kitchen, cook, result)
+  claim every step in result { step.action is not :start(_, _) }
+
   var booked = Schedule()
-  for id in ids {
+  for done, id in ids {
+    invariant is_sound(outlook_of(kitchen, cook), booked)
+    invariant every step in booked {
+      every later in ids[done..] { not names(step, later) }
+    }
+
+    prove not ids[done + 1..].has(id)
     on = kitchen.steak_of(cook, id) else panic("the ids are those of the cook's steaks")
     for flaws in 0..=max_flaws {
-      if (Search { kitchen, id, on, booked, max_flaws: flaws }).run() is some(steps) {
+      search = Search { kitchen, id, on, booked, max_flaws: flaws }
+      if search.run() is some(steps) {
+        proof an_answer_keeps_it_sound(search, steps)
         booked.append(steps)
         break
       }
     }
   }
 
-  booked.sorted_by(step => step.at)
+  sorted = booked.sorted_by(step => step.at)
+  proof sound_steps_can_be_followed(outlook_of(kitchen, cook), sorted)
+  sorted
 }
 
 // The search for one steak's steps, around those that are already booked for other steaks.
@@ -46,6 +76,8 @@ type Search { kitchen: read Kitchen, id: OrderId, on: Grilling, booked: [Step], 
 
 // Prefers to leave the steak where it is, and then to have it done soonest.
 fn Search.run(self) -> Schedule? {
+  claim if result is some(steps) { @is_answer(steps) }
+
   ready = @kitchen.clock(@on.cook)
   due = @kitchen.orders[@id].due
   for rest_at in ready..=due {
@@ -54,8 +86,14 @@ fn Search.run(self) -> Schedule? {
 
   var moves = Schedule()
   for patch in Patch.all {
+    invariant every move in moves { move.action is :move(_, _) and @may_book(move) }
+
     free_from = @free_from(patch) else continue
-    for at in max(ready, free_from)..due { moves.push(Step { at, action: :move(@id, patch) }) }
+    for at in max(ready, free_from)..due {
+      invariant every move in moves { move.action is :move(_, _) and @may_book(move) }
+
+      moves.push(Step { at, action: :move(@id, patch) })
+    }
   }
 
   for rest_at in ready..=due {
@@ -70,6 +108,8 @@ fn Search.run(self) -> Schedule? {
 
 // The second from which the patch is this steak's for the taking. A rival's steak may never leave.
 fn Search.free_from(self, patch: Patch) -> Int? {
+  claim if result is some(second) { @is_free_by(patch, second) }
+
   if @booked.any(step => step.action is :move(_, to) and to == patch) { return none }
   holder = order_ids.first_where(id => @kitchen.statuses[id].patch() == patch) else return 0
   leaves = try @booked.first_where(step => step.action is :move(id, _) | :rest(id) and id == holder)
@@ -79,6 +119,13 @@ fn Search.free_from(self, patch: Patch) -> Int? {
 // Takes steps that end with the rest, and adds a turn if they need one. Returns none if they clash
 // with what's booked, or the steak would have too many flaws.
 fn Search.complete(self, steps: [Step]) -> Schedule? {
+  proved require steps.size > 0 and have_no_clash(steps) and every step in steps { @may_book(step) }
+  proved require every step in steps {
+    step.action is not :rest(_) or step == steps[steps.size - 1]
+  }
+
+  claim if result is some(all) { @is_answer(all) }
+
   order = @kitchen.orders[@id]
   steak = @steak_after(steps)
   flaws = Int(order.miss(steak) != 0) + Int(order.unmet_wish(steak) is not none)
@@ -113,5 +160,7 @@ fn end_of(step: Step) -> Int { step.at + seconds_for(step.action) }
 
 // Whether the cook's hands are free for the whole step.
 fn fits(step: Step, others: [Step]) -> Bool {
+  claim result == is_apart(step, others)
+
   others.all(other => end_of(step) <= other.at or end_of(other) <= step.at)
 }
