@@ -4,6 +4,7 @@ import ./cues
 import ./grill { Patch }
 import ./kitchen { Action, Kitchen, order_ids }
 import ./orders { OrderId }
+import ./outlook
 import ./planner { any_flaws, plan }
 import ./schedule { Schedule, Step, finishes }
 
@@ -14,6 +15,10 @@ pub fn Computer.new() -> Computer { Computer {} }
 // Chooses the computer's action, and leaves the steps that are to follow it in `schedule`.
 pub fn Computer.choose(edit self, kitchen: Kitchen) -> Action {
   require kitchen.next_cook() == :computer
+  proved require not kitchen.is_over()
+
+  // It never tries anything that the kitchen would refuse.
+  claim kitchen.refusal(result) is none
 
   // It claims an order only with a schedule that finishes it, and all its other steaks too.
   claim if result is :start(_, _) {
@@ -21,6 +26,7 @@ pub fn Computer.choose(edit self, kitchen: Kitchen) -> Action {
   }
 
   if (hog(kitchen) else best_claim(kitchen, Patch.all)) is some(steps) {
+    proof outlook.a_step_that_is_due_is_allowed(kitchen, steps)
     @schedule = copy steps[1..]
     return steps[0].action
   }
@@ -31,6 +37,7 @@ pub fn Computer.choose(edit self, kitchen: Kitchen) -> Action {
   if lingering(kitchen, @schedule) is some(steps) { @schedule = steps }
 
   if @schedule.first() is some(step) and step.at == kitchen.now() {
+    proof outlook.a_step_that_is_due_is_allowed(kitchen, @schedule)
     action = @schedule.remove(0).action
     if action is :start(_, _) { panic("the planner never claims an order") }
     return action

@@ -21,8 +21,17 @@ pub fn Game.play(edit self, action: Action) -> List<Text> {
   claim fails == ((old @kitchen).refusal(action) is not none)
   claim if fails { self == old self }
 
+  // The computer's turns come to an end, and the player's next is later in the evening.
+  claim terminates
+  claim if succeeds { @kitchen.is_over() or @kitchen.now() > (old @kitchen).now() }
+  claim if succeeds {
+    @kitchen.clock(:player) == (old @kitchen).clock(:player) + seconds_for(action)
+  }
+
   var events = act_and_tell(edit @kitchen, action)
   while not @kitchen.is_over() and @kitchen.next_cook() == :computer {
+    decreases @kitchen.clock(:player) - @kitchen.clock(:computer)
+
     reply = @computer.choose(@kitchen)
     told = act_and_tell(edit @kitchen, reply) catch _ { panic("the computer keeps to the rules") }
     events.append(told)
@@ -33,8 +42,16 @@ pub fn Game.play(edit self, action: Action) -> List<Text> {
 
 // Waits a second at a time, until one of the player's steaks needs them or a patch comes free.
 pub fn Game.stand_by(edit self) -> List<Text> {
+  claim fails == (old @kitchen).is_over()
+  claim terminates
+  claim if succeeds { @kitchen.is_over() or @kitchen.now() > (old @kitchen).now() }
+
   var events = List<Text>()
   loop {
+    invariant @kitchen.is_over() == (old @kitchen).is_over()
+      and @kitchen.now() >= (old @kitchen).now()
+    decreases max(1001 - @kitchen.now(), 0)
+
     taken = Patch.all.filter(patch => not @kitchen.is_free(patch))
     events.append(@play(:wait(1)))
     has_freed = taken.any(patch => @kitchen.is_free(patch))

@@ -202,3 +202,13 @@ pub proof fn perfect_is_the_full_tip(kitchen: Kitchen, cook: Cook) {
       and (slot is :own(_, _) | :perfect | :spoiled) == (kitchen.statuses[id].cook() == cook)
   }
 }
+
+pub proof fn a_step_that_is_due_is_allowed(kitchen: Kitchen, steps: [Step]) {
+  require can_follow(kitchen, kitchen.next_cook(), steps)
+  require steps.size > 0 and steps[0].at == kitchen.now()
+
+  claim kitchen.refusal(steps[0].action) is none
+
+  no_idling(kitchen, kitchen.next_cook())
+  allows_the_same(kitchen, steps[0].action)
+}

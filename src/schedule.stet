@@ -34,6 +34,7 @@ pub fn rehearse(take kitchen: Kitchen, cook: Cook, steps: [Step]) -> Kitchen? {
     while kitchen.next_cook() != cook or kitchen.now() < step.at {
       invariant kitchen.clock(cook) <= step.at
       invariant outlook_of(kitchen, cook).until(step.at) == then
+      decreases step.at - kitchen.clock(cook) + max(step.at + 1 - kitchen.clock(cook.rival()), 0)
 
       pause = if kitchen.next_cook() == cook { step.at - kitchen.now() } else { longest_wait }
       wait = Action.wait(min(pause, longest_wait))
