@@ -4,7 +4,7 @@ import ./cues
 import ./grill { Patch }
 import ./kitchen { Action, Kitchen, order_ids }
 import ./orders { OrderId }
-import ./outlook
+import ./outlook { would_finish }
 import ./planner { any_flaws, plan }
 import ./schedule { Schedule, Step, finishes }
 
@@ -23,6 +23,11 @@ pub fn Computer.choose(edit self, kitchen: Kitchen) -> Action {
   // It claims an order only with a schedule that finishes it, and all its other steaks too.
   claim if result is :start(_, _) {
     finishes(kitchen, :computer, [Step { at: kitchen.now(), action: result }] + @schedule)
+  }
+
+  // It only ever leaves such a schedule for another one.
+  claim if would_finish(kitchen, :computer, old @schedule) {
+    would_finish(kitchen, :computer, [Step { at: kitchen.now(), action: result }] + @schedule)
   }
 
   if (hog(kitchen) else best_claim(kitchen, Patch.all)) is some(steps) {
@@ -44,6 +49,7 @@ pub fn Computer.choose(edit self, kitchen: Kitchen) -> Action {
   }
 
   // It waits a second at a time, so as to see a patch come free.
+  proof outlook.a_spare_second(kitchen, @schedule)
   :wait(1)
 }
 

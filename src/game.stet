@@ -3,7 +3,9 @@ import ./board
 import ./computer { Computer }
 import ./cues
 import ./grill { Patch }
-import ./kitchen { Action, Kitchen, seconds_for }
+import ./kitchen { Action, Kitchen, is_next, seconds_for }
+import ./orders { OrderId }
+import ./outlook
 import ./story
 
 pub type Game { pub readonly kitchen: Kitchen, computer: Computer }
@@ -14,6 +16,30 @@ pub fn Game.new(take kitchen: Kitchen) -> Game {
   require kitchen.next_cook() == :player
 
   Game { kitchen, computer: Computer.new() }
+}
+
+// Whether the computer has earned the order's full tip, or its schedule would.
+pub spec fn Game.is_assured(self, id: OrderId) -> Bool {
+  outlook.is_assured(@kitchen, :computer, @computer.schedule, id)
+}
+
+spec fn is_newly_claimed(before: Kitchen, after: Kitchen, id: OrderId) -> Bool {
+  before.statuses[id] == :open and after.statuses[id].cook() == :computer
+}
+
+// An order that wasn't open still isn't, and has the same cook.
+spec fn keeps_owners(before: Kitchen, after: Kitchen) -> Bool {
+  every id: OrderId {
+    before.statuses[id] == :open
+      or (after.statuses[id] != :open and after.statuses[id].cook() == before.statuses[id].cook())
+  }
+}
+
+// So an assured order has paid in full by the end.
+pub proof fn assured_orders_pay(game: Game, id: OrderId) {
+  require game.kitchen.is_over(), game.is_assured(id)
+
+  claim game.kitchen.earned(:computer, id) == game.kitchen.orders[id].tip
 }
 
 // Takes the player's action and then all of the computer's, and returns what happened.
@@ -28,12 +54,33 @@ pub fn Game.play(edit self, action: Action) -> List<Text> {
     @kitchen.clock(:player) == (old @kitchen).clock(:player) + seconds_for(action)
   }
 
+  claim keeps_owners(old @kitchen, @kitchen)
+
+  // Whatever the computer claims is assured, and stays so for as long as the player only waits.
+  claim every id: OrderId {
+    if is_newly_claimed(old @kitchen, @kitchen, id)
+        or (action is :wait(_) and (old self).is_assured(id)) {
+      @is_assured(id)
+    }
+  }
+
   var events = act_and_tell(edit @kitchen, action)
+  proof outlook.stays_on_course(old @kitchen, action, @kitchen, :computer, @computer.schedule)
   while not @kitchen.is_over() and @kitchen.next_cook() == :computer {
+    invariant keeps_owners(old @kitchen, @kitchen)
+    invariant every id: OrderId {
+      if is_newly_claimed(old @kitchen, @kitchen, id)
+          or (action is :wait(_) and (old self).is_assured(id)) {
+        outlook.is_assured(@kitchen, :computer, @computer.schedule, id)
+      }
+    }
+
     decreases @kitchen.clock(:player) - @kitchen.clock(:computer)
 
+    spec before = @kitchen
     reply = @computer.choose(@kitchen)
     told = act_and_tell(edit @kitchen, reply) catch _ { panic("the computer keeps to the rules") }
+    proof outlook.stays_on_course(before, reply, @kitchen, :computer, @computer.schedule)
     events.append(told)
   }
 
@@ -45,9 +92,18 @@ pub fn Game.stand_by(edit self) -> List<Text> {
   claim fails == (old @kitchen).is_over()
   claim terminates
   claim if succeeds { @kitchen.is_over() or @kitchen.now() > (old @kitchen).now() }
+  claim every id: OrderId {
+    if is_newly_claimed(old @kitchen, @kitchen, id) or (old self).is_assured(id) { @is_assured(id) }
+  }
 
   var events = List<Text>()
   loop {
+    invariant every id: OrderId {
+      if is_newly_claimed(old @kitchen, @kitchen, id) or (old self).is_assured(id) {
+        @is_assured(id)
+      }
+    }
+
     invariant @kitchen.is_over() == (old @kitchen).is_over()
       and @kitchen.now() >= (old @kitchen).now()
     decreases max(1001 - @kitchen.now(), 0)
@@ -60,6 +116,9 @@ pub fn Game.stand_by(edit self) -> List<Text> {
 }
 
 fn act_and_tell(edit kitchen: Kitchen, action: Action) -> List<Text> {
+  claim fails == ((old kitchen).refusal(action) is not none)
+  claim if fails { kitchen == old kitchen } else { is_next(old kitchen, action, kitchen) }
+
   before = copy kitchen
   kitchen.act(action)
   story.tell(before, action, kitchen)

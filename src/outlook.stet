@@ -1,7 +1,7 @@
 // What a schedule means, for the claims to use. None of this is built into the program.
 import ./grill { Patch, Steak }
 import ./kitchen { Action, Cook, Kitchen, Status, is_next, seconds_for }
-import ./orders { Order, order_count }
+import ./orders { Order, OrderId, order_count }
 import ./schedule { Step }
 
 // All that a diner judges: the doneness of each side, and the seconds on hot and on cool.
@@ -138,6 +138,12 @@ pub spec fn would_finish(kitchen: Kitchen, cook: Cook, steps: [Step]) -> Bool {
   }
 }
 
+// Whether the cook has earned the order's full tip, or will by following these steps.
+pub spec fn is_assured(kitchen: Kitchen, cook: Cook, steps: [Step], id: OrderId) -> Bool {
+  kitchen.earned(cook, id) == kitchen.orders[id].tip
+    or (kitchen.steak_of(cook, id) is not none and would_finish(kitchen, cook, steps))
+}
+
 // The outlook allows what the kitchen does.
 pub proof fn allows_the_same(kitchen: Kitchen, action: Action) {
   claim outlook_of(kitchen, kitchen.next_cook()).allows(action) == (kitchen.refusal(action) is none)
@@ -211,4 +217,87 @@ pub proof fn a_step_that_is_due_is_allowed(kitchen: Kitchen, steps: [Step]) {
 
   no_idling(kitchen, kitchen.next_cook())
   allows_the_same(kitchen, steps[0].action)
+}
+
+// Waiting a second is no change to a schedule whose first step isn't due yet.
+pub proof fn a_spare_second(kitchen: Kitchen, steps: [Step]) {
+  require not kitchen.is_over(), steps.size == 0 or steps[0].at != kitchen.now()
+
+  claim if would_finish(kitchen, kitchen.next_cook(), steps) {
+    would_finish(
+      kitchen,
+      kitchen.next_cook(),
+      [Step { at: kitchen.now(), action: :wait(1) }] + steps,
+    )
+  }
+
+  outlook = outlook_of(kitchen, kitchen.next_cook())
+  longer = [Step { at: kitchen.now(), action: :wait(1) }] + steps
+  no_idling(kitchen, kitchen.next_cook())
+  allows_the_same(kitchen, :wait(1))
+  prove outlook.after(:wait(1)) == outlook.until(outlook.now + 1)
+  prove longer[1..] == steps
+  prove outlook.following(longer) == outlook.until(outlook.now + 1).following(steps)
+  if steps.size > 0 and steps[0].at > outlook.now {
+    idling_adds_up(outlook, outlook.now + 1, steps[0].at)
+  }
+}
+
+proof fn final_slots_stay(outlook: Outlook, steps: [Step], id: OrderId) {
+  require outlook.slot(id).is_final()
+  decreases steps.size
+
+  claim if outlook.following(steps) is some(end) { end.slot(id) == outlook.slot(id) }
+
+  if steps.first() is some(step) {
+    final_slots_stay(outlook.until(step.at).after(step.action), steps[1..], id)
+  }
+}
+
+// A schedule that would finish still would after its first step, or after the rival has waited.
+// Every order that the cook held or claimed is then assured.
+pub proof fn stays_on_course(
+  before: Kitchen,
+  action: Action,
+  after: Kitchen,
+  cook: Cook,
+  steps: [Step],
+) {
+  spec is_on_course = if cook == before.next_cook() {
+    would_finish(before, cook, [Step { at: before.now(), action }] + steps)
+  } else {
+    action is :wait(_) and would_finish(before, cook, steps)
+  }
+
+  require is_next(before, action, after)
+
+  claim if is_on_course {
+    every id: OrderId {
+      if not before.statuses[id].is_final() and after.statuses[id].cook() == cook {
+        is_assured(after, cook, steps, id)
+      }
+    }
+  }
+
+  if is_on_course {
+    if cook == before.next_cook() {
+      own_action(before, action, after)
+      no_idling(before, cook)
+      prove ([Step { at: before.now(), action }] + steps)[1..] == steps
+    } else {
+      rivals_wait(before, action, after, cook)
+    }
+
+    prove would_finish(after, cook, steps)
+    perfect_is_the_full_tip(after, cook)
+    prove every id: OrderId {
+      if not before.statuses[id].is_final()
+          and after.statuses[id].cook() == cook
+          and after.statuses[id].is_final() {
+        outlook_of(after, cook).slot(id) is :perfect
+      }
+    } by {
+      final_slots_stay(outlook_of(after, cook), steps, id)
+    }
+  }
 }
