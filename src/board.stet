@@ -58,7 +58,7 @@ fn steak_row(label: Str, id: OrderId, order: Order, on: Grilling) -> Text {
 }
 
 // Ends with the seconds that the steak would take at each heat, or a dash if that's too late.
-fn open_row(id: OrderId, order: Order, now: Int) -> Text {
+fn open_row(id: OrderId, order: Order, now: Size) -> Text {
   times = Heat.all.map(heat => {
     seconds = order.seconds_needed(heat)
     (if now + seconds <= order.due { "{seconds}s" } else { "-" }).pad_start(3)
@@ -77,6 +77,8 @@ fn describe(id: OrderId, order: Order, steak: Steak) -> Text {
 }
 
 fn advice(order: Order, on: Grilling, now: Int) -> Text {
+  require 0 <= now <= order.due
+
   next = match cues.cue(order, on, now) {
     :turn(window) => "turn {when(window, now)}"
     :rest(window) => "rest {when(window, now)}"

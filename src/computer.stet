@@ -6,9 +6,11 @@ import ./kitchen { Action, Kitchen, order_ids }
 import ./orders { OrderId }
 import ./outlook { would_finish }
 import ./planner { any_flaws, plan }
-import ./schedule { Schedule, Step, finishes }
+import ./schedule { Schedule, Step, finishes, has_no_claims }
 
 pub type Computer { pub readonly schedule: Schedule = [] }
+  // An order is claimed at once or not at all, so no claim is ever made on a stale check.
+  claim has_no_claims(@schedule)
 
 pub fn Computer.new() -> Computer { Computer {} }
 
@@ -22,7 +24,7 @@ pub fn Computer.choose(edit self, kitchen: Kitchen) -> Action {
 
   // It claims an order only with a schedule that finishes it, and all its other steaks too.
   claim if result is :start(_, _) {
-    finishes(kitchen, :computer, [Step { at: kitchen.now(), action: result }] + @schedule)
+    would_finish(kitchen, :computer, [Step { at: kitchen.now(), action: result }] + @schedule)
   }
 
   // It only ever leaves such a schedule for another one.
@@ -43,9 +45,7 @@ pub fn Computer.choose(edit self, kitchen: Kitchen) -> Action {
 
   if @schedule.first() is some(step) and step.at == kitchen.now() {
     proof outlook.a_step_that_is_due_is_allowed(kitchen, @schedule)
-    action = @schedule.remove(0).action
-    if action is :start(_, _) { panic("the planner never claims an order") }
-    return action
+    return @schedule.remove(0).action
   }
 
   // It waits a second at a time, so as to see a patch come free.
@@ -55,6 +55,12 @@ pub fn Computer.choose(edit self, kitchen: Kitchen) -> Action {
 
 // Returns a schedule that does this now, and then finishes all of the computer's steaks.
 fn schedule_starting_with(kitchen: Kitchen, action: Action) -> Schedule? {
+  claim if result is some(steps) {
+    steps.first() == Step { at: kitchen.now(), action }
+      and has_no_claims(steps[1..])
+      and would_finish(kitchen, :computer, steps)
+  }
+
   var next = copy kitchen
   next.act(action) catch _ { return none }
   steps = [Step { at: kitchen.now(), action }] + plan(next, :computer, 0)
@@ -64,13 +70,16 @@ fn schedule_starting_with(kitchen: Kitchen, action: Action) -> Schedule? {
 // Returns the schedule for the most attractive order that it can finish, beginning with the claim.
 fn best_claim(kitchen: Kitchen, patches: [Patch]) -> Schedule? {
   claim if result is some(steps) {
-    steps.size > 0 and steps[0].at == kitchen.now() and finishes(kitchen, :computer, steps)
+    steps.size > 0 and steps[0].at == kitchen.now() and would_finish(kitchen, :computer, steps)
   }
+
+  claim if result is some(steps) { has_no_claims(steps[1..]) }
 
   var best: Schedule? = none, best_appeal = 0
   for id in order_ids {
     for patch in patches {
       steps = schedule_starting_with(kitchen, :start(id, patch)) else continue
+      proof outlook.a_claim_is_rested(kitchen, steps, id)
       appeal = appeal_of(kitchen, id, steps)
       if best is none or appeal > best_appeal { (best, best_appeal) = (steps, appeal) }
     }
@@ -82,6 +91,8 @@ fn best_claim(kitchen: Kitchen, patches: [Patch]) -> Schedule? {
 // A dollar of tip is worth twelve seconds of grill time. A planned move counts as $3 off, since the
 // player can take the patch first. These weights did well against a player who follows the cues.
 fn appeal_of(kitchen: Kitchen, id: OrderId, steps: [Step]) -> Int {
+  proved require any step in steps { step.action == :rest(id) }
+
   rest = steps.first_where(step => step.action == :rest(id)) else panic("it finishes the order")
   moves = steps.count(step => step.action is :move(_, _))
   12 * (kitchen.orders[id].tip - 3 * moves) - (rest.at - kitchen.now())
@@ -91,8 +102,10 @@ fn appeal_of(kitchen: Kitchen, id: OrderId, steps: [Step]) -> Int {
 // can, or else with one that's on the grill. It never gives up any of its own tips for that.
 fn hog(kitchen: Kitchen) -> Schedule? {
   claim if result is some(steps) {
-    steps.size > 0 and steps[0].at == kitchen.now() and finishes(kitchen, :computer, steps)
+    steps.size > 0 and steps[0].at == kitchen.now() and would_finish(kitchen, :computer, steps)
   }
+
+  claim if result is some(steps) { has_no_claims(steps[1..]) }
 
   wanted =
     Patch.all.filter(patch => kitchen.is_free(patch) and cues.depends_on(kitchen, :player, patch))

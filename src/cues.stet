@@ -16,7 +16,7 @@ pub type Cue =
   | too_slow  // It won't reach its grade here before it's due.
 
 pub fn cue(order: Order, on: Grilling, now: Int) -> Cue {
-  require now <= order.due
+  require 0 <= now <= order.due
 
   heat = on.patch.heat
   if order.miss(on.steak) > 0 { return :overdone }
@@ -38,6 +38,8 @@ pub fn cue(order: Order, on: Grilling, now: Int) -> Cue {
 
 // When the steak, which is like this at `now`, will be both even and in its grade.
 fn rest_window(order: Order, steak: Steak, heat: Heat, now: Int, earliest: Int) -> Window? {
+  proved require 0 <= now <= earliest
+
   window_where(earliest, order.due, at => {
     later = steak.cooked(heat, at - now)
     order.miss(later) == 0 and later.is_even()
@@ -59,6 +61,7 @@ fn window_where(first: Int, last: Int, passes: fn(Int) -> Bool) -> Window? {
 // Whether the steak should move to this heat: for its diner's wish, or once that's met, for speed.
 pub fn needs_heat(order: Order, on: Grilling, now: Int, heat: Heat) -> Bool {
   require now <= order.due
+  proved require on.steak.age() <= now
 
   if heat == on.patch.heat { return false }
   if order.unmet_wish(on.steak) is some(wish) { return heat == wish.heat }

@@ -48,6 +48,7 @@ pub fn Game.play(edit self, action: Action) -> List<Text> {
   claim if fails { self == old self }
 
   // The computer's turns come to an end, and the player's next is later in the evening.
+  claim never panics
   claim terminates
   claim if succeeds { @kitchen.is_over() or @kitchen.now() > (old @kitchen).now() }
   claim if succeeds {
@@ -90,6 +91,7 @@ pub fn Game.play(edit self, action: Action) -> List<Text> {
 // Waits a second at a time, until one of the player's steaks needs them or a patch comes free.
 pub fn Game.stand_by(edit self) -> List<Text> {
   claim fails == (old @kitchen).is_over()
+  claim never panics
   claim terminates
   claim if succeeds { @kitchen.is_over() or @kitchen.now() > (old @kitchen).now() }
   claim every id: OrderId {
@@ -126,6 +128,9 @@ fn act_and_tell(edit kitchen: Kitchen, action: Action) -> List<Text> {
 
 // The board and the prompt, or the result if the game is over.
 pub fn Game.view(self) -> List<Text> {
+  claim never panics
+  claim terminates
+
   if @kitchen.is_over() { return story.ending(@kitchen) }
   var lines = board.draw(@kitchen, @computer.schedule)
   lines.push(prompt)

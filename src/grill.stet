@@ -37,6 +37,8 @@ pub data Steak { down: Side = Side {}, up: Side = Side {} }
 
 pub fn Steak.seconds_at(self, heat: Heat) -> Int { @down.seconds_at(heat) + @up.seconds_at(heat) }
 
+pub spec fn Steak.age(self) -> Int { @seconds_at(:hot) + @seconds_at(:warm) + @seconds_at(:cool) }
+
 pub fn Steak.doneness(self) -> Int {
   claim result == 3 * @seconds_at(:hot) + 2 * @seconds_at(:warm) + @seconds_at(:cool)
 
@@ -44,6 +46,8 @@ pub fn Steak.doneness(self) -> Int {
 }
 
 pub fn Steak.cooked(self, heat: Heat, seconds: Size) -> Steak {
+  require @down.seconds_at(heat) + seconds <= 1 << 56  // That is the limit of a Size.
+
   claim result.up == @up
   claim every each: Heat {
     result.seconds_at(each) == @seconds_at(each) + if each == heat { seconds } else { 0 }

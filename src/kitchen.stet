@@ -54,7 +54,11 @@ pub fn Status.cook(self) -> Cook? {
 }
 
 // The status at `now`, given that it was this one `seconds` earlier and nobody has acted since.
-fn Status.aged(self, order: Order, seconds: Size, now: Int) -> Status {
+fn Status.aged(self, order: Order, seconds: Size, now: Size) -> Status {
+  proved require if self is :grilling(on) { on.steak.age() + seconds <= now } else { true }
+
+  claim is_left_alone(order, self, result, now - seconds, now)
+
   match self {
     :open if now > order.last_call() => :unclaimed
     :grilling(on) if now > order.due => :late(on.cook)
@@ -82,6 +86,10 @@ pub type Kitchen {
   // No order outlasts its deadline.
   claim every id in 0..order_count {
     @statuses[id].is_final() or min(@player_clock, @computer_clock) <= @orders[id].due
+  }
+  // No steak has cooked for longer than the evening has lasted.
+  claim every id in 0..order_count {
+    if @statuses[id] is :grilling(on) { on.steak.age() <= min(@player_clock, @computer_clock) }
   }
   // An order is only open while the hot patch could still cook it in time.
   claim every id in 0..order_count {
@@ -272,6 +280,10 @@ spec fn seconds_so_far(status: Status, heat: Heat) -> Int {
 
 // Makes the change that an allowed action makes in the second that it starts.
 fn apply(edit statuses: [Status; order_count], cook: Cook, action: Action) {
+  claim every id in 0..order_count {
+    statuses[id] == just_after((old statuses)[id], id, cook, action)
+  }
+
   match action {
     :start(id, patch) => statuses[id] = :grilling(Grilling { cook, patch, steak: Steak {} })
     :turn(id) => if edit statuses[id] is :grilling(on) { on.steak = on.steak.turned() }
@@ -302,7 +314,11 @@ pub fn Kitchen.earned(self, cook: Cook, id: OrderId) -> Int {
   }
 }
 
-pub fn Kitchen.tips(self, cook: Cook) -> Int { order_ids.sum(id => @earned(cook, id)) }
+pub fn Kitchen.tips(self, cook: Cook) -> Int {
+  claim -5 * order_count <= result <= 100 * order_count
+
+  order_ids.sum(id => @earned(cook, id))
+}
 
 pub const order_ids: [OrderId; order_count] = [0, 1, 2, 3, 4, 5, 6, 7, 8, 9, 10, 11]
 

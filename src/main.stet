@@ -34,6 +34,8 @@ fn obey(edit game: Game, typed: Command) {
 
 // Plays until the game is over, the player quits or the input ends.
 fn run(seed: Int) {
+  claim never panics
+
   var game = Game.new(Kitchen.new(orders.deal(seed))), input = io.stdin()
   Console.print(help)
   Console.print("To play these orders again, use --seed {seed}")

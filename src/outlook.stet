@@ -301,3 +301,28 @@ pub proof fn stays_on_course(
     }
   }
 }
+
+proof fn only_a_rest_earns(outlook: Outlook, steps: [Step], id: OrderId) {
+  require outlook.slot(id) is :own(_, _) | :spoiled
+  require every step in steps { step.action != :rest(id) }
+  decreases steps.size
+
+  claim if outlook.following(steps) is some(end) { end.slot(id) is :own(_, _) | :spoiled }
+
+  if steps.first() is some(step) {
+    only_a_rest_earns(outlook.until(step.at).after(step.action), steps[1..], id)
+  }
+}
+
+// A schedule that claims an order and would finish has a step that rests it.
+pub proof fn a_claim_is_rested(kitchen: Kitchen, steps: [Step], id: OrderId) {
+  require would_finish(kitchen, :computer, steps)
+  require steps.size > 0 and steps[0].action is :start(of, _) and of == id
+
+  claim any step in steps { step.action == :rest(id) }
+
+  outlook = outlook_of(kitchen, :computer)
+  if every step in steps { step.action != :rest(id) } {
+    only_a_rest_earns(outlook.until(steps[0].at).after(steps[0].action), steps[1..], id)
+  }
+}

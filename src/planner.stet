@@ -4,7 +4,7 @@ import ./grill { Patch, Steak }
 import ./kitchen { Action, Cook, Grilling, Kitchen, order_ids, seconds_for }
 import ./orders { OrderId, order_count }
 import ./outlook { Outlook, can_follow, outlook_of }
-import ./schedule { Schedule, Step, rehearse }
+import ./schedule { Schedule, Step, has_no_claims, rehearse }
 
 part proofs/planner
 
@@ -16,7 +16,8 @@ pub const any_flaws = 3
 pub fn plan(kitchen: Kitchen, cook: Cook, max_flaws: Int) -> Schedule {
   // No step is refused or comes too soon, if the rival only waits. None of them claims an order.
   claim can_follow(kitchen, cook, result)
-  claim every step in result { step.action is not :start(_, _) }
+  claim has_no_claims(result)
+  claim never panics
 
   ids = order_ids.filter(id => kitchen.steak_of(cook, id) is not none)
   prove every id: OrderId { order_ids.count_of(id) == 1 }
@@ -35,7 +36,9 @@ pub fn plan(kitchen: Kitchen, cook: Cook, max_flaws: Int) -> Schedule {
 fn tips_after(kitchen: Kitchen, cook: Cook, steps: [Step]) -> Int {
   proved require can_follow(kitchen, cook, steps)
 
-  end = rehearse(kitchen, cook, steps) else panic("the planner only books steps that are allowed")
+  rehearsed = rehearse(kitchen, cook, steps)
+  prove rehearsed is not none  // The claims that nothing panics need this spelled out.
+  end = rehearsed else panic("the planner only books steps that are allowed")
   end.tips(cook)
 }
 
@@ -45,7 +48,7 @@ fn book_in_order(kitchen: Kitchen, cook: Cook, ids: [OrderId], max_flaws: Int) -
   }
 
   claim can_follow(kitchen, cook, result)
-  claim every step in result { step.action is not :start(_, _) }
+  claim has_no_claims(result)
 
   var booked = Schedule()
   for done, id in ids {
@@ -73,6 +76,7 @@ fn book_in_order(kitchen: Kitchen, cook: Cook, ids: [OrderId], max_flaws: Int) -
 
 // The search for one steak's steps, around those that are already booked for other steaks.
 type Search { kitchen: read Kitchen, id: OrderId, on: Grilling, booked: [Step], max_flaws: Int }
+  claim @kitchen.steak_of(@on.cook, @id) == @on
 
 // Prefers to leave the steak where it is, and then to have it done soonest.
 fn Search.run(self) -> Schedule? {
@@ -119,7 +123,10 @@ fn Search.free_from(self, patch: Patch) -> Int? {
 // Takes steps that end with the rest, and adds a turn if they need one. Returns none if they clash
 // with what's booked, or the steak would have too many flaws.
 fn Search.complete(self, steps: [Step]) -> Schedule? {
-  proved require steps.size > 0 and have_no_clash(steps) and every step in steps { @may_book(step) }
+  proved require steps.size > 0
+    and is_in_order(steps)
+    and have_no_clash(steps)
+    and every step in steps { @may_book(step) }
   proved require every step in steps {
     step.action is not :rest(_) or step == steps[steps.size - 1]
   }
@@ -145,8 +152,13 @@ fn Search.complete(self, steps: [Step]) -> Schedule? {
 
 // The steak as it will be at the last of its steps.
 fn Search.steak_after(self, steps: [Step]) -> Steak {
-  var steak = @on.steak, patch = @on.patch, now: Int = @kitchen.now()
-  for step in steps {
+  proved require is_in_order(steps) and every step in steps { step.at >= @kitchen.now() }
+
+  var steak = @on.steak, patch = @on.patch, now: Size = @kitchen.now()
+  for done, step in steps {
+    invariant steak.age() <= now and every later in steps[done..] { later.at >= now }
+
+    prove step.at >= now
     steak = steak.cooked(patch.heat, step.at - now)
     now = step.at
     if step.action is :move(_, to) { patch = to }

@@ -3,10 +3,14 @@
 import ./kitchen { Action, Cook, Kitchen, longest_wait, order_ids }
 import ./outlook { outlook_of, would_finish }
 
-pub data Step { at: Int, action: Action }
+pub data Step { at: Size, action: Action }
 
 // Steps in the order of their times. The cook waits between them.
 pub type Schedule = List<Step>
+
+pub spec fn has_no_claims(steps: [Step]) -> Bool {
+  every step in steps { step.action is not :start(_, _) }
+}
 
 // Returns the kitchen as it would be after the last step, if the rival only ever waited. Returns
 // none if a step would be refused, or the cook would still be busy when it's due.

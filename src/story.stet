@@ -7,6 +7,8 @@ import ./orders { Order, OrderId, fine }
 
 // Tells of an action, and of the diners who left before the next one. A wait isn't worth a line.
 pub fn tell(before: Kitchen, action: Action, after: Kitchen) -> List<Text> {
+  proved require before.refusal(action) is none
+
   var events = List<(Int, Text)>()
   if deed(before, action) is some(text) { events.push((before.now(), text)) }
   if hogged(before, action) is some(text) { events.push((before.now(), text)) }
@@ -30,6 +32,8 @@ fn verb(cook: Cook, stem: Str) -> Text {
 }
 
 fn deed(kitchen: Kitchen, action: Action) -> Text? {
+  proved require kitchen.refusal(action) is none
+
   cook = kitchen.next_cook()
   (stem, rest) = match action {
     :start(id, patch) => ("claim", "{ticket(id)} and {verb(cook, "lay")} it on {patch.letter}.")
