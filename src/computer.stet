@@ -74,6 +74,7 @@ fn best_claim(kitchen: Kitchen, patches: [Patch]) -> Schedule? {
   }
 
   claim if result is some(steps) { has_no_claims(steps[1..]) }
+  claim if result is some(steps) { steps[0].action is :start(_, patch) and patches.has(patch) }
 
   var best: Schedule? = none, best_appeal = 0
   for id in order_ids {
@@ -106,6 +107,19 @@ fn hog(kitchen: Kitchen) -> Schedule? {
   }
 
   claim if result is some(steps) { has_no_claims(steps[1..]) }
+
+  // It only takes a patch that the player needs, and never leaves another such patch to do it.
+  claim if result is some(steps) {
+    match steps[0].action {
+      :start(_, patch) => cues.depends_on(kitchen, :player, patch)
+      :move(id, patch) => {
+        cues.depends_on(kitchen, :player, patch)
+          and kitchen.statuses[id].patch() is some(from)
+          and not cues.depends_on(kitchen, :player, from)
+      }
+      else => false
+    }
+  }
 
   wanted =
     Patch.all.filter(patch => kitchen.is_free(patch) and cues.depends_on(kitchen, :player, patch))

@@ -80,6 +80,15 @@ pub fn steaks_needing(kitchen: Kitchen, cook: Cook, patch: Patch) -> List<OrderI
 
 // Whether one of the cook's steaks needs this patch, and no other free patch has the same heat.
 pub fn depends_on(kitchen: Kitchen, cook: Cook, patch: Patch) -> Bool {
+  claim if result {
+    (any id: OrderId {
+      kitchen.steak_of(cook, id) is some(on) and on.patch.heat != patch.heat
+    })
+      and every other: Patch {
+        other == patch or other.heat != patch.heat or not kitchen.is_free(other)
+      }
+  }
+
   has_spare =
     Patch.all.any(other => other != patch and other.heat == patch.heat and kitchen.is_free(other))
   not has_spare and not steaks_needing(kitchen, cook, patch).is_empty()

@@ -90,6 +90,10 @@ pub fn Order.last_call(self) -> Int { @due - @seconds_needed(:hot) }
 // Deals an evening's orders, with the earliest due first. Every evening has the same mix of grades
 // and wishes.
 pub fn deal(seed: Int) -> [Order; order_count] {
+  // There's time for every order, and they're numbered by when they're due.
+  claim every id in 0..order_count { 42 <= result[id].due < 114 }
+  claim every id in 1..order_count { result[id - 1].due < result[id].due }
+
   var rng = random.new(seed)
   var grades = List.filled_by(order_count, at => Grade.all[at % Grade.all.size])
   var wishes: List<Wish?> = [:seared, :seared, :seared, :seared, :smoked, :smoked, :smoked]
@@ -99,6 +103,8 @@ pub fn deal(seed: Int) -> [Order; order_count] {
 
   var orders = [Order { grade: :rare, due: 0, tip: 8 }; order_count]
   for id in 0..order_count {
+    invariant every dealt in 0..id { 42 + 6 * dealt <= orders[dealt].due < 48 + 6 * dealt }
+
     grade = grades[id]
     wish = wishes[id]
     tip = 8 + Int(grade) + rng.below(7) + if wish is none { 0 } else { 4 }

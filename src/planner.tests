@@ -1,5 +1,5 @@
 import ./fixtures { after, kitchen_with, medium }
-import ./orders { Order, deal }
+import ./orders { Grade, Order, deal }
 import ./schedule { finishes }
 
 test "a plain steak is turned and rested where it lies" {
@@ -35,4 +35,10 @@ test "when the rival has the patch, it settles for half the tip if it may" {
 test "every order that's dealt can earn its full tip" (seed: Int, id: OrderId) {
   kitchen = after(Kitchen.new(deal(seed)), [:start(id, :d)])
   expect finishes(kitchen, :player, plan(kitchen, :player, 0))
+}
+
+test "so can any order that's due as soon as a deal allows, from the right patch" {
+  order = Order { grade: each(Grade.all), wish: each(none, :seared, :smoked), due: 42, tip: 8 }
+  kitchens = Patch.all.map(patch => after(kitchen_with([order]), [:start(0, patch)]))
+  expect kitchens.any(kitchen => finishes(kitchen, :player, plan(kitchen, :player, 0)))
 }
