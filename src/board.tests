@@ -24,6 +24,24 @@ test "the board shows both cooks' steaks, the computer's plans and the open orde
     """
 }
 
+test "advice names each thing that a steak can need" {
+  half = Steak {}.cooked(:warm, 13).turned()
+  (steak, now, text) = each(
+    (half, 13, "> rest at 25-29"),
+    (half.cooked(:warm, 15), 28, "> rest NOW, or by 29"),
+    (half.cooked(:warm, 16), 29, "> rest NOW"),
+    (half.cooked(:warm, 17), 30, "> overdone: rest NOW"),
+    (Steak {}.cooked(:warm, 20), 20, "> lopsided: rest at 25-29"),
+  )
+  expect advice(medium, Grilling { cook: :player, patch: :b, steak }, now) == text
+}
+
+test "the heading gives each cook their own tips" {
+  actions = [Action.start(0, :a), :start(1, :b), :wait(99), :wait(19), :rest(1), :wait(99)]
+  expect heading(after(kitchen_with([medium, medium]), actions))
+    == "== Second 105 == You -$5, Remy $8 == Remy acts next at 128 =="
+}
+
 test "an open order shows a time for as long as it could be done by its due second" {
   (now, times) = each((35, "17s  25s    -"), (36, "17s    -    -"), (43, "17s    -    -"))
   expect open_row(0, medium, now).ends_with(times)

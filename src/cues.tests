@@ -16,6 +16,19 @@ test "the cues for a medium steak on a warm patch" {
   expect cue(medium, lying(:b), 36) == :too_slow
 }
 
+test "a cue counts the second that the order is due, and none after it" {
+  half = lying(:b, Steak {}.cooked(:warm, 13).turned())
+  expect cue(Order { ..medium, due: 27 }, half, 13) == :rest(Window { from: 25, to: 27 })
+  expect cue(Order { ..medium, due: 25 }, half, 13) == :rest(Window { from: 25, to: 25 })
+  expect cue(Order { ..medium, due: 24 }, half, 13) == :too_slow
+  expect not needs_heat(medium, lying(:b), 35, :hot) and needs_heat(medium, lying(:b), 36, :hot)
+}
+
+test "a cook isn't called for a patch that's taken" {
+  kitchen = after(kitchen_with([Order { ..medium, wish: :seared }, medium]), [:start(0, :b)])
+  expect is_needed(kitchen, :player) and not is_needed(after(kitchen, [:start(1, :a)]), :player)
+}
+
 test "following the cues, at either end of each window, earns the full tip" {
   order = Order { grade: each(Grade.all), due: 100, tip: 10 }
   patch = each(Patch.all)

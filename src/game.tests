@@ -1,6 +1,6 @@
 import random
 import ./fixtures { kitchen_with, meddle, medium }
-import ./orders { Order, OrderId, deal }
+import ./orders { Grade, Order, OrderId, deal }
 
 // The second at which a plain wait ends, after the player has claimed the first order.
 fn wakes_at(orders: [Order], patch: Patch) -> Int {
@@ -20,6 +20,36 @@ test "it ends when a patch comes free" {
 test "it ends when a steak is smoked, and has to move to be in time" {
   expect wakes_at([Order { ..medium, wish: :smoked, due: 40 }], :d) == 15
 }
+
+test "it ends when a steak that was never turned reaches its grade" {
+  var game = Game.new(kitchen_with([medium]))
+  _ = game.play(:start(0, :b))
+  _ = game.play(:wait(14))
+  _ = game.stand_by()
+  expect game.kitchen.now() == 25
+}
+
+test "it tells of all that happened meanwhile" {
+  var game = Game.new(kitchen_with([medium, medium]))
+  _ = game.play(:start(0, :d))
+  var waited = copy game
+  events = game.stand_by()
+  expect events.size >= 2
+  expect events == waited.play(:wait(game.kitchen.now() - waited.kitchen.now()))
+}
+
+test "waiting, turning, waiting and resting earns the full tip on any grade and patch" {
+  var game = Game.new(kitchen_with([Order { grade: each(Grade.all), due: 100, tip: 10 }]))
+  _ = game.play(:start(0, each(Patch.all)))
+  for action in [Action.turn(0), :rest(0)] {
+    if not cues.is_needed(game.kitchen, :player) { _ = game.stand_by() }
+    _ = game.play(action)
+  }
+
+  expect game.kitchen.tips(:player) == 10
+}
+
+expect prompt == "Your move: claim N PATCH 6s, turn N 2s, move N PATCH 3s, rest N 4s, wait, help"
 
 test "plain waits never sleep through a steak's last second" (
   seed: Int,

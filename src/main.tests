@@ -53,6 +53,26 @@ test "a line that's refused prints why, and changes nothing else" with scenarios
   })
 }
 
+test "a look shows the board again, help shows the rules, and both are free" with scenarios {
+  with_tool(() => {
+    start = played("claim 12 a\n").trim_suffix(farewell)
+    board = start[start.find_bytes("\n== Second 6 ") else panic("the board is drawn")..]
+    rest = played("claim 12 a\nwait 3\n")[start.size..]
+    expect played("claim 12 a\n{each("look", "")}\nwait 3\n") == "{start}{board}{rest}"
+    expect played("claim 12 a\nhelp\nwait 3\n") == "{start}{help}\n{rest}"
+  })
+}
+
+test "what each cook did is printed, after an action and after a plain wait" with scenarios {
+  with_tool(() => {
+    expect played("claim 12 a\nwait\n", seed: 6).lines().filter(line => line.starts_with("[")) == [
+      "[  0] You claim #12 and lay it on A.",
+      "[  0] Remy claims #2 and lays it on D.",
+      "[  6] Remy claims #7 and lays it on E.",
+    ]
+  })
+}
+
 test "it answers each line before the next is typed" with scenarios {
   with_tool(() => {
     process = start_command("--seed 1")

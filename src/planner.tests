@@ -15,6 +15,12 @@ test "a steak is moved for a wish, or to be in time" {
   expect steps.any(step => step.action == :move(0, :a)) and finishes(kitchen, :player, steps)
 }
 
+test "a steak that's moved may come off in the very second that it's due" {
+  // Six seconds on cool and fifteen on hot make 51.
+  kitchen = after(kitchen_with([Order { ..medium, due: 21 }]), [:start(0, :d)])
+  expect plan(kitchen, :player, 0).last() == Step { at: 21, action: :rest(0) }
+}
+
 test "one steak follows another onto the hot patch" {
   seared = Order { ..medium, wish: :seared }
 

@@ -40,6 +40,13 @@ test "each flaw is named" {
     == "[ 26] You rest #1 at 78: so overdone that it's sent back. Fine: $5."
 }
 
+test "a fine is put down to the right cook, for the right reason" {
+  expect told(medium, [:wait(99), :start(0, :a), :wait(99)]).last()
+    == "[ 61] #1 is overdue, and the diner walks out. Remy loses $5."
+  expect told(medium, [:start(0, :a), :wait(99), :rest(0)]).last()
+    == "[  6] You rest #1 at 18: so underdone that it's sent back. Fine: $5."
+}
+
 test "the player is told when the computer takes a patch that they need" {
   seared = Order { ..medium, wish: :seared }
   expect told(seared, [:start(0, :b), :start(1, :a)]).last()
