@@ -33,7 +33,6 @@ pub fn Computer.choose(edit self, kitchen: Kitchen) -> Action {
   }
 
   if (hog(kitchen) else best_claim(kitchen, Patch.all)) is some(steps) {
-    proof outlook.a_step_that_is_due_is_allowed(kitchen, steps)
     @schedule = copy steps[1..]
     return steps[0].action
   }
@@ -44,7 +43,6 @@ pub fn Computer.choose(edit self, kitchen: Kitchen) -> Action {
   if lingering(kitchen, @schedule) is some(steps) { @schedule = steps }
 
   if @schedule.first() is some(step) and step.at == kitchen.now() {
-    proof outlook.a_step_that_is_due_is_allowed(kitchen, @schedule)
     return @schedule.remove(0).action
   }
 

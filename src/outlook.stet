@@ -188,9 +188,6 @@ pub proof fn either_waits(
 
   if cook == before.next_cook() {
     own_action(before, action, after)
-    prove outlook_of(before, cook).after(action)
-      == outlook_of(before, cook).until(after.clock(cook))
-    idling_adds_up(outlook_of(before, cook), after.clock(cook), second)
   } else {
     rivals_wait(before, action, after, cook)
   }
@@ -209,16 +206,6 @@ pub proof fn perfect_is_the_full_tip(kitchen: Kitchen, cook: Cook) {
   }
 }
 
-pub proof fn a_step_that_is_due_is_allowed(kitchen: Kitchen, steps: [Step]) {
-  require can_follow(kitchen, kitchen.next_cook(), steps)
-  require steps.size > 0 and steps[0].at == kitchen.now()
-
-  claim kitchen.refusal(steps[0].action) is none
-
-  no_idling(kitchen, kitchen.next_cook())
-  allows_the_same(kitchen, steps[0].action)
-}
-
 // Waiting a second is no change to a schedule whose first step isn't due yet.
 pub proof fn a_spare_second(kitchen: Kitchen, steps: [Step]) {
   require not kitchen.is_over(), steps.size == 0 or steps[0].at != kitchen.now()
@@ -232,12 +219,9 @@ pub proof fn a_spare_second(kitchen: Kitchen, steps: [Step]) {
   }
 
   outlook = outlook_of(kitchen, kitchen.next_cook())
-  longer = [Step { at: kitchen.now(), action: :wait(1) }] + steps
   no_idling(kitchen, kitchen.next_cook())
   allows_the_same(kitchen, :wait(1))
   prove outlook.after(:wait(1)) == outlook.until(outlook.now + 1)
-  prove longer[1..] == steps
-  prove outlook.following(longer) == outlook.until(outlook.now + 1).following(steps)
   if steps.size > 0 and steps[0].at > outlook.now {
     idling_adds_up(outlook, outlook.now + 1, steps[0].at)
   }
@@ -283,7 +267,6 @@ pub proof fn stays_on_course(
     if cook == before.next_cook() {
       own_action(before, action, after)
       no_idling(before, cook)
-      prove ([Step { at: before.now(), action }] + steps)[1..] == steps
     } else {
       rivals_wait(before, action, after, cook)
     }

@@ -52,12 +52,12 @@ fn book_in_order(kitchen: Kitchen, cook: Cook, ids: [OrderId], max_flaws: Int) -
 
   var booked = Schedule()
   for done, id in ids {
+    // The steps so far go together, and none of them is for a steak that's still to be booked.
     invariant is_sound(outlook_of(kitchen, cook), booked)
     invariant every step in booked {
       every later in ids[done..] { not names(step, later) }
     }
 
-    prove not ids[done + 1..].has(id)
     on = kitchen.steak_of(cook, id) else panic("the ids are those of the cook's steaks")
     for flaws in 0..=max_flaws {
       search = Search { kitchen, id, on, booked, max_flaws: flaws }
@@ -93,11 +93,7 @@ fn Search.run(self) -> Schedule? {
     invariant every move in moves { move.action is :move(_, _) and @may_book(move) }
 
     free_from = @free_from(patch) else continue
-    for at in max(ready, free_from)..due {
-      invariant every move in moves { move.action is :move(_, _) and @may_book(move) }
-
-      moves.push(Step { at, action: :move(@id, patch) })
-    }
+    for at in max(ready, free_from)..due { moves.push(Step { at, action: :move(@id, patch) }) }
   }
 
   for rest_at in ready..=due {

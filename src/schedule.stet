@@ -27,13 +27,6 @@ pub fn rehearse(take kitchen: Kitchen, cook: Cook, steps: [Step]) -> Kitchen? {
 
     if step.at < kitchen.clock(cook) { return none }
     spec then = outlook_of(kitchen, cook).until(step.at)
-    prove steps[done..][1..] == steps[done + 1..]
-    prove expected
-      == if then.allows(step.action) {
-        then.after(step.action).following(steps[done + 1..])
-      } else {
-        none
-      }
 
     while kitchen.next_cook() != cook or kitchen.now() < step.at {
       invariant kitchen.clock(cook) <= step.at

@@ -71,8 +71,6 @@ proof fn sound_steps_can_be_followed(outlook: Outlook, steps: [Step]) {
     prove not rest.has(first)
     prove outlook.until(first.at).allows(first.action)
     prove every step in rest { can_precede(first, step) }
-    prove have_no_clash(rest)
-    prove every step in rest { is_timely(next, step) }
     prove every step in rest { is_cleared(next, rest, step) }
     sound_steps_can_be_followed(next, rest)
   }
@@ -110,14 +108,7 @@ proof fn an_answer_keeps_it_sound(search: Search, steps: [Step]) {
   claim is_sound(outlook_of(search.kitchen, search.on.cook), search.booked + steps)
 
   outlook = outlook_of(search.kitchen, search.on.cook)
-  both = search.booked + steps
   prove every step in steps { not search.booked.has(step) }
-  prove every a in steps {
-    every b in search.booked { can_precede(a, b) or can_precede(b, a) }
-  }
 
-  prove have_no_clash(both)
-  prove every step in steps { is_timely(outlook, step) }
   prove every step in steps { is_cleared(outlook, search.booked, step) }
-  prove every step in both { is_cleared(outlook, search.booked, step) }
 }
