@@ -108,7 +108,11 @@ pub fn Kitchen.clock(self, cook: Cook) -> Size {
 }
 
 // The second that the grill has reached, which is when the next action starts.
-pub fn Kitchen.now(self) -> Size { min(@player_clock, @computer_clock) }
+pub fn Kitchen.now(self) -> Size {
+  claim result == @clock(@next_cook())
+
+  min(@player_clock, @computer_clock)
+}
 
 pub fn Kitchen.next_cook(self) -> Cook {
   claim @clock(result) <= @clock(result.rival())
@@ -117,7 +121,11 @@ pub fn Kitchen.next_cook(self) -> Cook {
   if @player_clock <= @computer_clock { :player } else { :computer }
 }
 
-pub fn Kitchen.is_over(self) -> Bool { @statuses.all(status => status.is_final()) }
+pub fn Kitchen.is_over(self) -> Bool {
+  claim result == every id in 0..order_count { @statuses[id] is not :open | :grilling(_) }
+
+  @statuses.all(status => status.is_final())
+}
 
 pub fn Kitchen.is_free(self, patch: Patch) -> Bool {
   @statuses.all(status => status.patch() != patch)
@@ -315,6 +323,7 @@ pub fn Kitchen.earned(self, cook: Cook, id: OrderId) -> Int {
 }
 
 pub fn Kitchen.tips(self, cook: Cook) -> Int {
+  claim result == range_list(0, order_count).sum(id => @earned(cook, id))
   claim -5 * order_count <= result <= 100 * order_count
 
   order_ids.sum(id => @earned(cook, id))
