@@ -37,15 +37,29 @@ With `--seed 6`, after `claim 12 a`, the board begins:
 The `>` line says what your steak needs if it stays put. The open orders below it show how long each would take at each heat. Remy's schedule is on the board too, so if it counts on a patch, you can get there first. Remy will do the same to you.
 
 ## What's proved
+**The rules**
 - The cook with less time on the clock is next, and you win a tie. An action adds its seconds to that cook's clock alone.
-- Each steak on the grill gains exactly the seconds that pass, at its patch's heat, and its doneness depends only on its seconds at each heat.
+- An action does just what it says, to the order and on the patch that it names. Anything else that changes is the work of time: an open order goes once the hot patch is too slow for it, and a steak is binned once it's overdue, and neither any sooner.
+- Each steak on the grill gains exactly the seconds that pass, on the side that's down and at its patch's heat. Its doneness depends only on its seconds at each heat.
 - A patch holds one steak, an order never changes hands, and a cook can't turn, move or serve the other's steak.
-- A diner is served at most once, in time, with the steak that was on the grill. Only its cook gains or loses by it, the full tip is for exactly what was ordered, and the winner is the cook with more tips.
+- A diner is served at most once, in time, with the steak that was on the grill. Only its cook gains or loses by it. The full tip is for exactly what was ordered, each flaw halves it, and a steak that's binned or sent back costs $5. The winner is the cook whose tips add up to more.
 - An action that's refused changes nothing. Until the game is over, a cook may always wait, claim an open order for a free patch, and turn, rest or move their own steak to a free one.
-- Every action takes at least a second, and the game is over once both clocks pass the last deadline.
+- The orders are numbered by when they're due, from second 42 to 113.
 
-## What's checked as it runs
-Before each claim, Remy plays its schedule out under the real rules with you standing idle, and goes ahead only if every one of its steaks earns the full tip. It's proved that no claim skips this check. The check itself, and that Remy then keeps to the schedule, are only tested.
+**Remy**
+- It claims an order only with a schedule that would earn the full tip on that order, and on every steak that it has, if you only waited. The search isn't proved to find one: Remy plays each schedule out before it claims, and that check is proved to be right.
+- If you do only wait from then on, for any lengths of time, those steaks do earn their full tips. Remy may change its schedule meanwhile, but only for another that would. The proof stops at your next claim, turn, move or rest.
+- Whatever you do, it never picks an action that would be refused.
+- When it sets out to take a patch from you, one of your steaks is on another heat, no other patch of this heat is free, and its own tips are safe. Whether your steak really needs that heat is only tested.
+
+**The end**
+- Remy's turns always come to an end, each of yours is later than the last, and the game is over once both clocks pass the last deadline.
+- No seed and nothing that you type can crash the game. That leaves out running out of memory, and a failure of the terminal itself.
 
 ## What's only tested
-Each action's cost and that it does what it says, the size of a reduced tip, the deal, Remy's search and its hogging, the cues, the commands and all that's printed. Random games are compared with a plain second-by-second model.
+- How many seconds each action costs, and which patch has which heat.
+- That Remy claims anything at all, which order it prefers, that it does hog or stay on a patch that you need, and how much it saves of a steak that you've spoiled.
+- The deal's mix of orders, and that each can earn its full tip.
+- The cues, when a plain `wait` ends, the commands and all that's printed. That includes the score, the winner's name, and that the schedule on the board is the one that Remy follows.
+
+Random games are also compared with a plain second-by-second model, after every action: the clocks, what's refused, the steaks, the orders that leave, the tips, the fines and the winner.
