@@ -1,5 +1,4 @@
 // The rules of the duel. Both cooks change the kitchen through `act`, and in no other way.
-import arrays
 import ./grill { Heat, Patch, Side, Steak }
 import ./orders { Order, OrderId, fine, order_count }
 
@@ -99,7 +98,12 @@ pub type Kitchen {
   }
 
 pub fn Kitchen.new(orders: [Order; order_count]) -> Kitchen {
-  Kitchen { orders, statuses: arrays.map(orders, order => Status.open.aged(order, 0, 0)) }
+  var statuses = [Status.unclaimed; order_count]
+  for id, order in orders {
+    if order.last_call() >= 0 { statuses[id] = :open }
+  }
+
+  Kitchen { orders, statuses }
 }
 
 // The second at which the cook is next free.
