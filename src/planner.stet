@@ -154,7 +154,6 @@ fn Search.steak_after(self, steps: [Step]) -> Steak {
   for done, step in steps {
     invariant steak.age() <= now and every later in steps[done..] { later.at >= now }
 
-    prove step.at >= now
     steak = steak.cooked(patch.heat, step.at - now)
     now = step.at
     if step.action is :move(_, to) { patch = to }

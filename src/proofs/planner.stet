@@ -65,7 +65,6 @@ proof fn sound_steps_can_be_followed(outlook: Outlook, steps: [Step]) {
   if steps.first() is some(first) {
     rest = steps[1..]
     next = outlook.until(first.at).after(first.action)
-    prove steps == [first] + rest
     prove steps.count_of(first) == 1
     prove rest.count_of(first) == 0
     prove not rest.has(first)
