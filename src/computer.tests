@@ -80,6 +80,13 @@ test "it doesn't hog a patch while another of the same heat is free" {
   expect computer.choose(after(kitchen_with([smoked, medium]), opening)) == :wait(1)
 }
 
+test "it doesn't hog a patch by leaving another of the same heat" {
+  smoked = Order { ..medium, wish: :smoked }
+  opening = [Action.start(0, :b), :start(1, :d), :wait(1)]
+  var computer = Computer.new()
+  expect computer.choose(after(kitchen_with([smoked, medium]), opening)) == :wait(1)
+}
+
 test "it doesn't leave one patch that the player needs to hog another" {
   // The player needs the hot patch, which is free, and the cool one that the computer is on.
   smoked = Order { ..medium, wish: :smoked }

@@ -61,6 +61,12 @@ test "but not while another patch of that heat is free, or when they take it the
   expect told(seared, [:start(0, :b), :wait(99), :move(0, :a)]).size == 2
 }
 
+test "nor when the computer's move frees another patch of that heat" {
+  smoked = Order { ..medium, wish: :smoked }
+  expect told(smoked, [:start(0, :b), :start(1, :d), :wait(1), :move(1, :e)]).last()
+    == "[  6] Remy moves #2 to E."
+}
+
 test "diners who leave during one wait are told in the order of time" {
   expect told(medium, [:start(0, :a), :wait(99), :wait(99)])[1..] == [
     "[ 44] There's no time left to cook #2, and the diner leaves.",
