@@ -119,6 +119,16 @@ fn hog(kitchen: Kitchen) -> Schedule? {
     }
   }
 
+  // It really does shut the player out: afterward, every patch of that heat has a steak on it.
+  claim if result is some(steps) and steps[0].action is :start(_, taken) | :move(_, taken) {
+    every other: Patch {
+      if other != taken and other.heat == taken.heat {
+        not kitchen.is_free(other)
+          and not (steps[0].action is :move(id, _) and kitchen.statuses[id].patch() == other)
+      }
+    }
+  }
+
   wanted =
     Patch.all.filter(patch => kitchen.is_free(patch) and cues.depends_on(kitchen, :player, patch))
   if best_claim(kitchen, wanted) is some(steps) { return steps }
