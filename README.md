@@ -50,7 +50,7 @@ The `>` line says what your steak needs if it stays put. The open orders below i
 - It claims an order only with a schedule that would earn the full tip on that order, and on every steak that it has, if you only waited. The search isn't proved to find one: Remy plays each schedule out before it claims, and that check is proved to be right.
 - If you do only wait from then on, for any lengths of time, those steaks do earn their full tips. Remy may change its schedule meanwhile, but only for another that would. The proof stops at your next claim, turn, move or rest.
 - Whatever you do, it never picks an action that would be refused.
-- When it sets out to take a patch from you, one of your steaks is on another heat, no other patch of this heat is free, and its own tips are safe. Whether your steak really needs that heat is only tested.
+- When it sets out to take a patch from you, one of your steaks is on another heat, it leaves no patch of this heat free, and its own tips are safe. Whether your steak really needs that heat is only tested.
 
 **The end**
 - Remy's turns always come to an end, each of yours is later than the last, and the game is over once both clocks pass the last deadline.

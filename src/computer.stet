@@ -136,6 +136,7 @@ fn hog(kitchen: Kitchen) -> Schedule? {
     on = kitchen.steak_of(:computer, id) else continue
     if cues.depends_on(kitchen, :player, on.patch) { continue }
     for patch in wanted {
+      if patch.heat == on.patch.heat { continue }  // That would free one just as good.
       if schedule_starting_with(kitchen, :move(id, patch)) is some(steps) { return steps }
     }
   }

@@ -51,7 +51,8 @@ fn deed(kitchen: Kitchen, action: Action) -> Text? {
 
 // Points it out when the computer takes a patch that one of the player's steaks needs.
 fn hogged(kitchen: Kitchen, action: Action) -> Text? {
-  :start(_, patch) | :move(_, patch) = action else return none
+  :start(taker, patch) | :move(taker, patch) = action else return none
+  if kitchen.statuses[taker].patch()?.heat == patch.heat { return none }  // It frees one as good.
   if kitchen.next_cook() != :computer or not cues.depends_on(kitchen, :player, patch) {
     return none
   }
