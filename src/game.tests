@@ -49,6 +49,15 @@ test "waiting, turning, waiting and resting earns the full tip on any grade and 
   expect game.kitchen.tips(:player) == 10
 }
 
+test "a plain wait doesn't call for a rest just before the steak has its wish" {
+  // The steak is in its grade from second 26, and smoked at 29.
+  var game = Game.new(kitchen_with([Order { ..medium, grade: :medium_rare, wish: :smoked }]))
+  for action in [Action.start(0, :b), :wait(6), :turn(0), :move(0, :d)] { _ = game.play(action) }
+  _ = game.stand_by()
+  _ = game.play(:rest(0))
+  expect game.kitchen.tips(:player) == 16
+}
+
 expect prompt == "Your move: claim N PATCH 6s, turn N 2s, move N PATCH 3s, rest N 4s, wait, help"
 
 test "plain waits never sleep through a steak's last second" (
