@@ -1,6 +1,7 @@
+import random
 import ./fixtures { after, kitchen_with, medium }
 import ./grill { Patch }
-import ./orders { Grade }
+import ./orders { Grade, Wish }
 
 fn lying(patch: Patch, steak: Steak = Steak {}) -> Grilling {
   Grilling { cook: :player, patch, steak }
@@ -37,6 +38,63 @@ test "following the cues, at either end of each window, earns the full tip" {
   steak = Steak {}.cooked(patch.heat, turned_at).turned()
   :rest(rest) = cue(order, lying(patch, steak), turned_at) else panic("one turn is enough")
   expect order.earnings(steak.cooked(patch.heat, each(rest.from, rest.to) - turned_at)) == 10
+}
+
+// Any order, and its steak after a few spells on any patches. The order is due in under 50 seconds.
+fn part_cooked(edit rng: random.Rng) -> (Order, Grilling, Int) {
+  var steak = Steak {}, now = 0
+  for _ in 0..rng.below(4) {
+    seconds = rng.below(14)
+    steak = steak.cooked(Heat.all[rng.below(3)], seconds)
+    if rng.below(2) == 0 { steak = steak.turned() }
+    now += seconds
+  }
+
+  wishes: List<Wish?> = [none, :seared, :smoked]
+  grade = Grade.all[rng.below(5)]
+  order = Order { grade, wish: wishes[rng.below(3)], due: now + rng.below(50), tip: 16 }
+  (order, lying(Patch.all[rng.below(5)], steak), now)
+}
+
+// Whether any time to turn and to rest would earn the full tip on this patch.
+fn could_be_perfect(order: Order, on: Grilling, now: Int) -> Bool {
+  heat = on.patch.heat
+  for rest_at in now..=order.due {
+    steak = on.steak.cooked(heat, rest_at - now)
+    if order.earnings(steak) == order.tip { return true }
+    if order.miss(steak) != 0 { continue }
+    for turn_at in now..=rest_at - 2 {
+      turned = on.steak.cooked(heat, turn_at - now).turned().cooked(heat, rest_at - turn_at)
+      if order.earnings(turned) == order.tip { return true }
+    }
+  }
+
+  false
+}
+
+// Whether the cues lead to the full tip, whichever second of each window the cook picks.
+fn cues_pay_in_full(order: Order, on: Grilling, now: Int, may_turn: Bool = true) -> Bool {
+  heat = on.patch.heat
+  match cue(order, on, now) {
+    :rest(window) => for at in window.from..=window.to {
+      if order.earnings(on.steak.cooked(heat, at - now)) != order.tip { return false }
+    }
+    :turn(window) if may_turn => for at in window.from..=window.to {
+      steak = on.steak.cooked(heat, at - now).turned().cooked(heat, 2)
+      if not cues_pay_in_full(order, Grilling { ..on, steak }, at + 2, false) { return false }
+    }
+    else => return false
+  }
+
+  true
+}
+
+test "the cues earn the full tip whenever a steak could earn it where it lies" (seed: Int) {
+  var rng = random.new(seed)
+  for _ in 0..50 {
+    (order, on, now) = part_cooked(edit rng)
+    expect cues_pay_in_full(order, on, now) == could_be_perfect(order, on, now)
+  }
 }
 
 test "a steak needs the heat of its wish first, and then any that would get it done in time" {
