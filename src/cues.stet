@@ -20,14 +20,13 @@ pub fn cue(order: Order, on: Grilling, now: Int) -> Cue {
 
   heat = on.patch.heat
   if order.miss(on.steak) > 0 { return :overdone }
-  ripe = window_where(now, order.due, at => order.miss(on.steak.cooked(heat, at - now)) == 0)
-    else return :too_slow
-  if rest_window(order, on.steak, heat, now, now) is some(window) { return :rest(window) }
+  ripe = ripe_window(order, on.steak, heat, now) else return :too_slow
+  if rest_window(ripe, on.steak, heat, now, now) is some(window) { return :rest(window) }
 
   // The best times to turn are those that leave the most room for the rest.
   rooms = List.filled_by(ripe.to - now + 1, delay => {
     turned = on.steak.cooked(heat, delay).turned()
-    window = rest_window(order, turned, heat, now + delay, now + delay + seconds_for(:turn(0)))
+    window = rest_window(ripe, turned, heat, now + delay, now + delay + seconds_for(:turn(0)))
     if window is some(found) { found.to - found.from + 1 } else { 0 }
   })
 
@@ -36,14 +35,21 @@ pub fn cue(order: Order, on: Grilling, now: Int) -> Cue {
   if turn is some(window) { :turn(window) } else { :rest_lopsided(ripe) }
 }
 
-// When the steak, which is like this at `now`, will be both even and in its grade.
-fn rest_window(order: Order, steak: Steak, heat: Heat, now: Int, earliest: Int) -> Window? {
+// When the steak will be in its grade and have its wish, or if never, when it'll be in its grade.
+fn ripe_window(order: Order, steak: Steak, heat: Heat, now: Int) -> Window? {
+  in_grade = try window_where(now, order.due, at => order.miss(steak.cooked(heat, at - now)) == 0)
+  window_where(
+    in_grade.from,
+    in_grade.to,
+    at => order.unmet_wish(steak.cooked(heat, at - now)) is none,
+  ) else in_grade
+}
+
+// When the steak, which is like this at `now`, will be both ripe and even.
+fn rest_window(ripe: Window, steak: Steak, heat: Heat, now: Int, earliest: Int) -> Window? {
   proved require 0 <= now <= earliest
 
-  window_where(earliest, order.due, at => {
-    later = steak.cooked(heat, at - now)
-    order.miss(later) == 0 and later.is_even()
-  })
+  window_where(max(earliest, ripe.from), ripe.to, at => steak.cooked(heat, at - now).is_even())
 }
 
 // The first run of seconds from `first` to `last` that pass the test.
