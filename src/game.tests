@@ -21,6 +21,16 @@ test "it ends when a steak is smoked, and has to move to be in time" {
   expect wakes_at([Order { ..medium, wish: :smoked, due: 40 }], :d) == 15
 }
 
+test "it ends in the last second that a move could save a steak from the fine" {
+  // Eight seconds on cool and eleven on hot make 41, which is underdone but isn't sent back.
+  expect wakes_at([Order { ..medium, due: 19 }], :d) == 8
+}
+
+test "or could save half its tip, while the computer hogs the patch that it's waiting for" {
+  // Ten seconds on cool and twenty on warm make 50.
+  expect wakes_at([Order { ..medium, wish: :seared, due: 30 }, medium], :d) == 10
+}
+
 test "it ends when a steak that was never turned reaches its grade" {
   var game = Game.new(kitchen_with([medium]))
   _ = game.play(:start(0, :b))
