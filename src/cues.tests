@@ -1,7 +1,7 @@
 import random
-import ./fixtures { after, kitchen_with, medium }
+import ./fixtures { after, kitchen_with, meddle, medium }
 import ./grill { Patch }
-import ./orders { Grade, Wish }
+import ./orders { Grade, Wish, deal }
 
 fn lying(patch: Patch, steak: Steak = Steak {}) -> Grilling {
   Grilling { cook: :player, patch, steak }
@@ -107,6 +107,50 @@ test "a steak needs the heat of its wish first, and then any that would get it d
     (Order { ..medium, wish: :smoked }, 30),
   ].map(((order, now)) => Heat.all.filter(heat => needs_heat(order, lying(:d), now, heat)))
   expect needed == [[], [:hot, :warm], [:hot], [], [:hot], []]
+}
+
+// The most that the steak could earn of a $16 tip, if it were even, by coming off this heat after
+// `least` to `most` seconds.
+fn best_tip(order: Order, steak: Steak, heat: Heat, least: Int, most: Int) -> Int {
+  var best = -5
+  for seconds in least..=most {
+    served = steak.cooked(heat, seconds)
+    tip = Order { ..order, tip: 16 }.earnings(served)
+    best = max(best, if tip > 0 and not served.is_even() { 2 * tip } else { tip })
+  }
+
+  best
+}
+
+// The same for a steak that's left for `delay` seconds, and then stays or moves to a free patch.
+fn best_tip_after(kitchen: Kitchen, id: OrderId, on: Grilling, delay: Size) -> Int {
+  order = kitchen.orders[id]
+  steak = on.steak.cooked(on.patch.heat, delay)
+  left = order.due - kitchen.now() - delay
+  var best = best_tip(order, steak, on.patch.heat, 0, left)
+  for patch in Patch.all {
+    if kitchen.is_free(patch) {
+      best = max(best, best_tip(order, steak, patch.heat, 3, left))
+    }
+  }
+
+  best
+}
+
+test "a cook who isn't called can wait a second, and no steak of theirs is worth less" (seed: Int) {
+  var kitchen = Kitchen.new(deal(seed)), rng = random.new(seed)
+  while not kitchen.is_over() {
+    for cook in Cook.all {
+      if is_needed(kitchen, cook) { continue }
+      for id in order_ids {
+        on = kitchen.steak_of(cook, id) else continue
+        expect best_tip_after(kitchen, id, on, 1) >= best_tip_after(kitchen, id, on, 0)
+      }
+    }
+
+    // They mostly wait, so that each has few steaks and those run short of time.
+    kitchen.act(if rng.below(8) == 0 { meddle(kitchen, edit rng) } else { :wait(1) })
+  }
 }
 
 test "a cook depends on a patch only when no other of its heat is free" {
