@@ -64,6 +64,26 @@ fn window_where(first: Int, last: Int, passes: fn(Int) -> Bool) -> Window? {
   none
 }
 
+// A fine is worse than any number of flaws.
+const fined = 3
+
+// The fewest flaws that a steak can be served with in the seconds that are `left`, if it's turned
+// well. It lies at the heat `from`, and either stays or moves at once, to finish at the heat `to`.
+fn fewest_flaws(order: Order, steak: Steak, from: Heat, to: Heat, left: Int) -> Int {
+  var fewest = fined
+  for seconds in least_stay(from, to)..=left {
+    served = steak.cooked(to, seconds)
+    if not order.sends_back(served) { fewest = min(fewest, order.heat_flaws(served)) }
+  }
+
+  fewest
+}
+
+// A steak can't come off while its cook is still busy moving it.
+fn least_stay(from: Heat, to: Heat) -> Size {
+  if from == to { 0 } else { seconds_for(:move(0, :a)) }
+}
+
 // Whether the steak should move to this heat: for its diner's wish, or once that's met, for speed.
 pub fn needs_heat(order: Order, on: Grilling, now: Int, heat: Heat) -> Bool {
   require now <= order.due
@@ -106,8 +126,24 @@ pub fn is_needed(kitchen: Kitchen, cook: Cook) -> Bool {
     patch => kitchen.is_free(patch) and not steaks_needing(kitchen, cook, patch).is_empty()
   )
     or order_ids.any(id => {
-      kitchen.steak_of(cook, id) is some(on) and is_calling(kitchen.orders[id], on, kitchen.now())
+      kitchen.steak_of(cook, id) is some(on)
+        and (is_calling(kitchen.orders[id], on, kitchen.now()) or is_last_chance(kitchen, id, on))
     })
+}
+
+// Whether the best that the steak can do, where it lies or on a free patch, is worse in a second.
+fn is_last_chance(kitchen: Kitchen, id: OrderId, on: Grilling) -> Bool {
+  order = kitchen.orders[id]
+  heat = on.patch.heat
+  left = order.due - kitchen.now()
+  var at_once = fined, later = fined
+  for patch in Patch.all {
+    if patch != on.patch and not kitchen.is_free(patch) { continue }
+    at_once = min(at_once, fewest_flaws(order, on.steak, heat, patch.heat, left))
+    later = min(later, fewest_flaws(order, on.steak.cooked(heat, 1), heat, patch.heat, left - 1))
+  }
+
+  later > at_once
 }
 
 fn is_calling(order: Order, on: Grilling, now: Int) -> Bool {

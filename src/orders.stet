@@ -48,6 +48,11 @@ pub fn Order.unmet_wish(self, steak: Steak) -> Wish? {
 
 pub fn Order.sends_back(self, steak: Steak) -> Bool { @miss(steak).abs() > grade_width }
 
+// How many flaws the steak has that no turning would have prevented.
+pub fn Order.heat_flaws(self, steak: Steak) -> Int {
+  Int(@miss(steak) != 0) + Int(@unmet_wish(steak) is not none)
+}
+
 // Each flaw halves the tip.
 pub fn Order.earnings(self, steak: Steak) -> Int {
   // The full tip is for exactly what was ordered.

@@ -131,7 +131,7 @@ fn Search.complete(self, steps: [Step]) -> Schedule? {
 
   order = @kitchen.orders[@id]
   steak = @steak_after(steps)
-  flaws = Int(order.miss(steak) != 0) + Int(order.unmet_wish(steak) is not none)
+  flaws = order.heat_flaws(steak)
   if order.sends_back(steak) or flaws > @max_flaws { return none }
   if not steps.all(step => fits(step, @booked)) { return none }
   if steak.is_even() or flaws < @max_flaws { return copy steps }
