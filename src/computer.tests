@@ -87,6 +87,14 @@ test "it doesn't hog a patch by leaving another of the same heat" {
   expect computer.choose(after(kitchen_with([smoked, medium]), opening)) == :wait(1)
 }
 
+test "it doesn't hog a patch for a wish that can no longer be met" {
+  // The player's steak is due in five seconds, and searing takes six.
+  doomed = Order { ..seared, grade: :rare, due: 11 }
+  opening = [Action.start(0, :b), :start(1, :c), :wait(1)]
+  var computer = Computer.new()
+  expect computer.choose(after(kitchen_with([doomed, medium]), opening)) == :wait(1)
+}
+
 test "it doesn't leave one patch that the player needs to hog another" {
   // The player needs the hot patch, which is free, and the cool one that the computer is on.
   smoked = Order { ..medium, wish: :smoked }
