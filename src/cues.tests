@@ -153,6 +153,36 @@ test "a cook who isn't called can wait a second, and no steak of theirs is worth
   }
 }
 
+// The same for a steak that moves to this heat at once, and may move once more.
+fn best_tip_by_way_of(order: Order, steak: Steak, heat: Heat, left: Int) -> Int {
+  var best = best_tip(order, steak, heat, 3, left)
+  for stay in 3..=left {
+    for next in Heat.all {
+      best = max(best, best_tip(order, steak.cooked(heat, stay), next, 3, left - stay))
+    }
+  }
+
+  best
+}
+
+test "a steak needs a heat only if it gains by it, and always if that would make it perfect" (
+  seed: Int,
+) {
+  var rng = random.new(seed)
+  for _ in 0..50 {
+    (order, on, now) = part_cooked(edit rng)
+    left = order.due - now
+    staying = best_tip(order, on.steak, on.patch.heat, 0, left)
+    for heat in Heat.all {
+      if needs_heat(order, on, now, heat) {
+        expect best_tip_by_way_of(order, on.steak, heat, left) > staying
+      } else {
+        expect staying == 16 or best_tip(order, on.steak, heat, 3, left) < 16
+      }
+    }
+  }
+}
+
 test "a cook depends on a patch only when no other of its heat is free" {
   kitchen = after(kitchen_with([Order { ..medium, wish: :smoked }, medium]), [:start(0, :b)])
   expect not Patch.all.any(patch => depends_on(kitchen, :player, patch))
