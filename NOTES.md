@@ -24,6 +24,7 @@ SPEC.md is a short brief, so the numbers in the game are ours. These readings co
 - The game ends when no order is open or on the grill.
 - A wait is from 1 to 999 seconds, and one with a number isn't cut short.
 - An empty line shows the board again. `quit` or the end of the input leaves the game with no winner, and exits with 0.
+- A steak needs the heat of its wish while it could still have that and its grade. Otherwise it needs a heat that would get it to its grade in time, and earn more than staying put.
 - The computer hogs a patch only when one of the player's steaks on the grill needs it, that leaves no patch of that heat free, and its own schedule still earns every tip. It doesn't leave one such patch to hog another.
 - The board shows the computer's schedule as of its last turn. It may change that on its next: to fit in a new order, to take or stay on a patch that the player needs, or because the player has taken one that it counted on.
 - When its schedule is spoiled, the computer settles for a smaller tip, with as many flaws as it takes. It gives up on a steak only if it finds no way to earn anything by it, and claims nothing more until it can promise the full tip on all that it holds.

@@ -2,7 +2,7 @@
 // sums.
 import ./grill { Heat, Patch, Steak }
 import ./kitchen { Cook, Grilling, Kitchen, order_ids, seconds_for }
-import ./orders { Order, OrderId }
+import ./orders { Order, OrderId, Wish }
 
 // A run of seconds, including both ends.
 pub data Window { from: Int, to: Int }
@@ -84,16 +84,29 @@ fn least_stay(from: Heat, to: Heat) -> Size {
   if from == to { 0 } else { seconds_for(:move(0, :a)) }
 }
 
-// Whether the steak should move to this heat: for its diner's wish, or once that's met, for speed.
+// Whether the steak should move to this heat: for its diner's wish, or once that's met or out of
+// reach, to get to its grade in time.
 pub fn needs_heat(order: Order, on: Grilling, now: Int, heat: Heat) -> Bool {
   require now <= order.due
   proved require on.steak.age() <= now
 
-  if heat == on.patch.heat { return false }
-  if order.unmet_wish(on.steak) is some(wish) { return heat == wish.heat }
+  from = on.patch.heat
+  if heat == from { return false }
   left = order.due - now
-  order.miss(on.steak.cooked(on.patch.heat, left)) < 0
-    and order.miss(on.steak.cooked(heat, left)) >= 0
+  if order.unmet_wish(on.steak) is some(wish) and is_in_reach(order, on, wish, left) {
+    return heat == wish.heat
+  }
+
+  staying = fewest_flaws(order, on.steak, from, from, left)
+  order.miss(on.steak.cooked(heat, left)) >= 0
+    and fewest_flaws(order, on.steak, from, heat, left) < staying
+}
+
+// Whether the steak could get the rest of its wish now, and still be served in its grade.
+fn is_in_reach(order: Order, on: Grilling, wish: Wish, left: Int) -> Bool {
+  stay = max(wish.seconds - on.steak.seconds_at(wish.heat), least_stay(on.patch.heat, wish.heat))
+  wished = on.steak.cooked(wish.heat, stay)
+  Heat.all.any(next => fewest_flaws(order, wished, wish.heat, next, left - stay) == 0)
 }
 
 // The cook's steaks that need this patch's heat.
