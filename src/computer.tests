@@ -152,6 +152,19 @@ test "whatever the player has done, an order that it claims earns its full tip i
   }
 }
 
+test "the player can only spoil its schedule by taking a patch that it counts on" (seed: Int) {
+  var kitchen = Kitchen.new(deal(seed)), computer = Computer.new(), rng = random.new(seed)
+  while not kitchen.is_over() {
+    action = meddle(kitchen, edit rng)
+    is_blocking = action is :start(_, taken) | :move(_, taken)
+      and computer.schedule.any(step => step.action is :move(_, to) and to == taken)
+    was_on_course = finishes(kitchen, :computer, computer.schedule)
+    kitchen.act(action)
+    _ = computer_moves(edit kitchen, edit computer)
+    if was_on_course and not is_blocking { expect finishes(kitchen, :computer, computer.schedule) }
+  }
+}
+
 test "with the grill to itself, it serves at least five orders and spoils none" (seed: Int) {
   end = left_alone(Kitchen.new(deal(seed)), Computer.new())
   own = order_ids.filter(id => end.statuses[id].cook() == :computer)
