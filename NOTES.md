@@ -6,6 +6,9 @@ SPEC.md is a short brief, so the numbers in the game are ours. These readings co
 - **When does an action take effect?** In the second that it starts. Its cost is how long the cook is busy afterward.
 - **What is resting?** It takes the steak off the grill and serves it. It's judged as it comes off, and cooks no further.
 - **What does "would currently finish it" mean?** If the player did nothing more, the computer's schedule would earn the full tip on the new order and on each steak that it already has. The player can still spoil it, by taking a patch that it counted on.
+- **Should Remy clear a steak that it has given up on?** It leaves it on the grill until it's binned, in case a patch comes free, and claims nothing meanwhile. That can last 20 seconds or more, as with `--seed 1164`, `wait`, `claim 4 a`. Resting it at once would cost the same $5, and free Remy and the patch.
+- **Should the cues cover a steak that has to move?** They only say when to turn a steak that stays put. One that's too slow on its patch gets no cue to turn, and a plain `wait` can pass the last second for that. The game could work out the whole schedule, but that's the player's part of the duel.
+- **Should the board flag a plan that the player has spoiled?** Until Remy's next turn, it still shows a move to a patch that the player has just taken. It could mark that move as blocked.
 
 ## Rules that must always hold
 1. The cook with less time on the clock acts next, and I win a tie. An action costs its cook the listed seconds, and costs the other cook nothing.
@@ -22,9 +25,9 @@ SPEC.md is a short brief, so the numbers in the game are ours. These readings co
 - A steak that's still on the grill after its due second is binned, which frees its patch.
 - A halved tip is rounded down. Level tips are a draw.
 - The game ends when no order is open or on the grill.
-- A wait is from 1 to 999 seconds, and one with a number isn't cut short.
+- A wait is from 1 to 999 seconds, and one with a number isn't cut short. A plain one ends when a cue is due, a patch comes free, a patch that a steak needs is free, or it's a steak's last second to keep its best tip by staying or moving.
 - An empty line shows the board again. `quit` or the end of the input leaves the game with no winner, and exits with 0.
 - A steak needs the heat of its wish while it could still have that and its grade. Otherwise it needs a heat that would get it to its grade in time, and earn more than staying put.
 - The computer hogs a patch only when one of the player's steaks on the grill needs it, that leaves no patch of that heat free, and its own schedule still earns every tip. It doesn't leave one such patch to hog another.
-- The board shows the computer's schedule as of its last turn. It may change that on its next: to fit in a new order, to take or stay on a patch that the player needs, or because the player has taken one that it counted on.
+- The board shows the computer's schedule as of its last turn. It may change that on its next: to fit in a new order, to take or stay on a patch that the player needs, or because the player has taken one that it counted on or freed one that it lacked.
 - When its schedule is spoiled, the computer settles for a smaller tip, with as many flaws as it takes. It gives up on a steak only if it finds no way to earn anything by it, and claims nothing more until it can promise the full tip on all that it holds.

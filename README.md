@@ -59,7 +59,9 @@ The `>` line says what your steak needs if it stays put. The open orders below i
 ## What's only tested
 - How many seconds each action costs, and which patch has which heat.
 - That Remy claims anything at all, which order it prefers, that it does hog or stay on a patch that you need, and how much it saves of a steak that you've spoiled.
+- That only taking a patch that Remy counts on can spoil its schedule.
 - The deal's mix of orders, and that each can earn its full tip.
-- The cues, when a plain `wait` ends, the commands and all that's printed. That includes the score, the winner's name, and that the schedule on the board is the one that Remy follows.
+- That following the `>` line earns the full tip whenever the steak could earn it where it lies, and when a plain `wait` ends.
+- The commands and all that's printed. That includes the score, the winner's name, and that the schedule on the board is the one that Remy follows.
 
 Random games are also compared with a plain second-by-second model, after every action: the clocks, what's refused, the steaks, the orders that leave, the tips, the fines and the winner.
