@@ -73,6 +73,67 @@ test "what each cook did is printed, after an action and after a plain wait" wit
   })
 }
 
+// Each > line that the game prints for these commands, after the second that it's shown in.
+fn cues_shown(commands: Str, seed: Int) -> List<Text> {
+  var shown = List<Text>(), second = ""
+  for line in played(commands.replace(", ", "\n"), seed).lines() {
+    match line.words().list() {
+      ["==", "Second", at, ..] => second = at
+      [">", ..] => shown.push("{second} {line.trim()}")
+      else => {}
+    }
+  }
+
+  shown
+}
+
+test "a plain wait ends for a slow steak's turn, which saves half its tip" with scenarios {
+  commands = "wait 15, claim 1 b, wait, turn 1, wait, rest 1"
+  with_tool(() => {
+    expect cues_shown(commands, seed: 96) == [
+      "21 > too slow here: turn at 28-30",
+      "28 > too slow here: turn NOW, or by 30",
+      "30 > too slow on this patch",
+      "42 > underdone: rest NOW",
+    ]
+    expect played(commands.replace(", ", "\n"), seed: 96)
+      .contains("[ 42] You rest #1 at 54: underdone. Tip: $7 of $15.")
+  })
+}
+
+test "a slow steak's cue lasts until its down side is 9 past half" with scenarios {
+  with_tool(() => {
+    expect cues_shown("claim 3 e, wait 20, wait 13, wait 1", seed: 22) == [
+      "6 > too slow here: turn at 26-30",
+      "26 > too slow here: turn NOW, or by 30",
+      "39 > too slow here: turn NOW",
+      "40 > too slow on this patch",
+    ]
+  })
+}
+
+test "a slow steak gets no cue for a turn that's too late, or a rest that's fined" with scenarios {
+  with_tool(() => {
+    expect cues_shown("wait 18, claim 1 e, wait 16, wait 1, wait 1", seed: 6) == [
+      "24 > too slow here: turn at 39-40",
+      "40 > too slow here: turn NOW",
+      "41 > too slow on this patch",
+      "42 > too slow on this patch",
+    ]
+    expect cues_shown("wait 25, claim 1 e", seed: 402)
+      == ["31 > too slow on this patch; needs 6s more on hot"]
+  })
+}
+
+test "a slow steak's cue is followed by its wish, and a wait still ends for a move" with scenarios {
+  with_tool(() => {
+    expect cues_shown("claim 2 e, wait", seed: 1164) == [
+      "6 > too slow here: turn at 31-35; needs 9s more on cool",
+      "15 > too slow here: turn at 31-35",
+    ]
+  })
+}
+
 test "it answers each line before the next is typed" with scenarios {
   with_tool(() => {
     process = start_command("--seed 1")
