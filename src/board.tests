@@ -1,4 +1,6 @@
 import ./fixtures { after, kitchen_with, medium }
+import ./grill { Side }
+import ./orders { Grade }
 
 test "the board shows both cooks' steaks, the computer's plans and the open orders" {
   orders = [
@@ -56,4 +58,44 @@ test "advice says when to act, and what's left of the wish" {
   expect advice(Order { ..medium, wish: :seared }, on, 11)
     == "> turn NOW, or by 14; needs 4s more on hot"
   expect advice(medium, on, 55) == "> too slow on this patch"
+}
+
+// A plain model of the line for a slow steak, in second 100 and with `left` seconds to go.
+fn slow_line(low: Int, rate: Int, down: Int, up: Int, left: Int) -> Text {
+  half = low / 2
+  var seconds = List<Int>()
+  for wait in 0..=left - 2 {
+    side = down + rate * wait
+    is_time = half - 4 <= side <= half or (wait == 0 and half < side <= half + 9)
+    if is_time and up < half - 4 { seconds.push(100 + wait) }
+  }
+
+  match seconds {
+    [] if left == 0 and down + up >= low - 10 => "> underdone: rest NOW"
+    [] => "> too slow on this patch"
+    [100] => "> too slow here: turn NOW"
+    [100, ..] => "> too slow here: turn NOW, or by {seconds[seconds.size - 1]}"
+    [at] => "> too slow here: turn at {at}"
+    [at, ..] => "> too slow here: turn at {at}-{seconds[seconds.size - 1]}"
+  }
+}
+
+test "a slow steak's line is the model's, for any down side and any time left" {
+  grade = each(Grade.all)
+  patch = each(Patch.a, :b, :d)
+  rate = patch.heat.rate
+  for up in [0, grade.low / 2 - 5, grade.low / 2 - 4] {
+    for down in 0..grade.low - up {
+      on = Grilling {
+        cook: :player,
+        patch,
+        steak: Steak { down: Side { cool: down }, up: Side { cool: up } },
+      }
+
+      for left in 0..(grade.low - up - down).ceil_div(rate) {
+        order = Order { grade, due: 100 + left, tip: 16 }
+        expect advice(order, on, 100) == slow_line(grade.low, rate, down, up, left)
+      }
+    }
+  }
 }

@@ -68,6 +68,53 @@ test "a plain wait doesn't call for a rest just before the steak has its wish" {
   expect game.kitchen.tips(:player) == 16
 }
 
+fn says_now(game: Game, deed: Str = "") -> Bool {
+  game.view().any(line => line.contains("{deed} NOW"))
+}
+
+// The seconds that an order allows beyond what the hot patch needs.
+type Slack = Int where 0 <= it <= 50
+
+test "a player who acts only on NOW, between plain waits, gets all that the patch can earn" (
+  grade: Grade,
+  patch: Patch,
+  slack: Slack,
+) {
+  due = grade.low.ceil_div(3) + slack
+  var game = Game.new(kitchen_with([Order { grade, due, tip: 16 }]))
+  _ = game.play(:start(0, patch))
+  while not game.kitchen.is_over() {
+    if says_now(game, "turn") {
+      _ = game.play(:turn(0))
+    } else if says_now(game, "rest") {
+      _ = game.play(:rest(0))
+    } else {
+      _ = game.stand_by()
+    }
+  }
+
+  short = grade.low - patch.heat.rate * due
+  expect game.kitchen.tips(:player) == if short <= 0 { 16 } else if short <= 10 { 8 } else { -5 }
+}
+
+test "a plain wait passes no second in which a line would say NOW" (seed: Int) {
+  var game = Game.new(Kitchen.new(deal(seed))), rng = random.new(seed)
+  while not game.kitchen.is_over() {
+    if rng.below(3) == 0 {
+      _ = game.play(meddle(game.kitchen, edit rng))
+      continue
+    }
+
+    var watched = copy game
+    _ = game.stand_by()
+    _ = watched.play(:wait(1))
+    while watched.kitchen.now() < game.kitchen.now() {
+      expect not says_now(watched)
+      _ = watched.play(:wait(1))
+    }
+  }
+}
+
 expect prompt == "Your move: claim N PATCH 6s, turn N 2s, move N PATCH 3s, rest N 4s, wait, help"
 
 test "plain waits never sleep through a steak's last second" (
