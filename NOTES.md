@@ -7,7 +7,6 @@ SPEC.md is a short brief, so the numbers in the game are ours. These readings co
 - **What is resting?** It takes the steak off the grill and serves it. It's judged as it comes off, and cooks no further.
 - **What does "would currently finish it" mean?** If the player did nothing more, the computer's schedule would earn the full tip on the new order and on each steak that it already has. The player can still spoil it, by taking a patch that it counted on.
 - **Should Remy clear a steak that it has given up on?** It leaves it on the grill until it's binned, in case a patch comes free, and claims nothing meanwhile. That can last 20 seconds or more, as with `--seed 1164`, `wait`, `claim 4 a`. Resting it at once would cost the same $5, and free Remy and the patch.
-- **Should the cues cover a steak that has to move?** They only say when to turn a steak that stays put. One that's too slow on its patch gets no cue to turn, and a plain `wait` can pass the last second for that. The game could work out the whole schedule, but that's the player's part of the duel.
 - **Should the board flag a plan that the player has spoiled?** Until Remy's next turn, it still shows a move to a patch that the player has just taken. It could mark that move as blocked.
 
 ## Rules that must always hold
@@ -18,6 +17,8 @@ SPEC.md is a short brief, so the numbers in the game are ours. These readings co
 5. The computer claims an order only when it has a schedule that would currently finish it.
 6. A command that's refused costs me nothing.
 7. The game always ends.
+8. A slow steak that I turn once, as cued and before its down side passes half, isn't lopsided if I serve it underdone for a tip, or in its first second in range, wherever I've moved it.
+9. A plain `wait` never passes a second in which one of my lines would say NOW.
 
 ## Other rules
 - All twelve orders are open from second 0, numbered by when they're due. Each evening has four seared and three smoked, and each order can earn its full tip on an empty grill.
@@ -25,7 +26,12 @@ SPEC.md is a short brief, so the numbers in the game are ours. These readings co
 - A steak that's still on the grill after its due second is binned, which frees its patch.
 - A halved tip is rounded down. Level tips are a draw.
 - The game ends when no order is open or on the grill.
-- A wait is from 1 to 999 seconds, and one with a number isn't cut short. A plain one ends when a cue is due, a patch comes free, a patch that a steak needs is free, or it's a steak's last second to keep its best tip by staying or moving.
+- A wait is from 1 to 999 seconds, and one with a number isn't cut short. A plain one lasts at least a second, even if a line already says NOW. It ends when a line says NOW, a steak is due, a patch comes free, a patch that a steak needs is free, or it's a steak's last second to keep its best tip by staying or moving.
+- A steak is *slow* if it won't reach its range where it lies by its due second. Its *half* is half of its range's low end.
+  - It's cued to turn only while its upper side has less than half minus 4, and never for a second later than two before it's due.
+  - The cue gives the seconds in which its down side has from half minus 4 to half, if it stays put. Past half, and up to half plus 9, it's `too slow here: turn NOW`.
+  - In its due second, if resting it would earn a tip, its line is `underdone: rest NOW`.
+  - Otherwise its line is `too slow on this patch`. An unmet wish follows any of these.
 - An empty line shows the board again. `quit` or the end of the input leaves the game with no winner, and exits with 0.
 - A steak needs the heat of its wish while it could still have that and its grade. Otherwise it needs a heat that would get it to its grade in time, and earn more than staying put.
 - The computer hogs a patch only when one of the player's steaks on the grill needs it, that leaves no patch of that heat free, and its own schedule still earns every tip. It doesn't leave one such patch to hog another.

@@ -57,7 +57,8 @@ test "advice says when to act, and what's left of the wish" {
   on = Grilling { cook: :player, patch: :b, steak: Steak {}.cooked(:hot, 2).cooked(:warm, 9) }
   expect advice(Order { ..medium, wish: :seared }, on, 11)
     == "> turn NOW, or by 14; needs 4s more on hot"
-  expect advice(medium, on, 55) == "> too slow on this patch"
+  expect advice(medium, on, 55) == "> too slow here: turn NOW"
+  expect advice(medium, on, 59) == "> too slow on this patch"
 }
 
 // A plain model of the line for a slow steak, in second 100 and with `left` seconds to go.

@@ -13,14 +13,17 @@ pub type Cue =
   | rest(Window)
   | rest_lopsided(Window)  // It's too late to even it out.
   | overdone
-  | too_slow  // It won't reach its grade here before it's due.
+  // These three are for a slow steak, one that won't reach its grade here before it's due.
+  | turn_slow(Window)
+  | underdone  // It's due now, and would still earn something.
+  | too_slow
 
 pub fn cue(order: Order, on: Grilling, now: Int) -> Cue {
   require 0 <= now <= order.due
 
   heat = on.patch.heat
   if order.miss(on.steak) > 0 { return :overdone }
-  ripe = ripe_window(order, on.steak, heat, now) else return :too_slow
+  ripe = ripe_window(order, on.steak, heat, now) else return slow_cue(order, on, now)
   if rest_window(ripe, on.steak, heat, now, now) is some(window) { return :rest(window) }
 
   // The best times to turn are those that leave the most room for the rest.
@@ -33,6 +36,31 @@ pub fn cue(order: Order, on: Grilling, now: Int) -> Cue {
   best = rooms.max()
   turn = window_where(now, ripe.to, at => rooms[at - now] > 0 and rooms[at - now] == best)
   if turn is some(window) { :turn(window) } else { :rest_lopsided(ripe) }
+}
+
+// A slow steak is best turned when its down side is at most this far short of half its grade.
+const early_margin = 4
+
+// A turn is still called for until the down side is this far past half.
+const late_margin = 9
+
+// A rule of thumb, since the cook may yet move the steak: turn it once, about halfway to its grade.
+fn slow_cue(order: Order, on: Grilling, now: Int) -> Cue {
+  proved require 0 <= now <= order.due
+
+  if now == order.due and not order.sends_back(on.steak) { return :underdone }
+  half = order.grade.low / 2
+  last = order.due - seconds_for(:turn(0))
+  if now > last or on.steak.up.doneness() >= half - early_margin { return :too_slow }
+  if half < on.steak.down.doneness() <= half + late_margin {
+    return :turn_slow(Window { from: now, to: now })
+  }
+
+  turn = window_where(now, last, at => {
+    half - early_margin <= on.steak.cooked(on.patch.heat, at - now).down.doneness() <= half
+  })
+
+  if turn is some(window) { :turn_slow(window) } else { :too_slow }
 }
 
 // When the steak will be in its grade and have its wish, or if never, when it'll be in its grade.
@@ -161,8 +189,9 @@ fn is_last_chance(kitchen: Kitchen, id: OrderId, on: Grilling) -> Bool {
 
 fn is_calling(order: Order, on: Grilling, now: Int) -> Bool {
   match cue(order, on, now) {
-    :turn(window) | :rest(window) | :rest_lopsided(window) => window.from == now
-    :overdone => true
+    :turn(window) | :turn_slow(window) | :rest(window) | :rest_lopsided(window) =>
+      window.from == now
+    :overdone | :underdone => true
     :too_slow => now == order.due
   }
 }
