@@ -134,6 +134,30 @@ test "a slow steak's cue is followed by its wish, and a wait still ends for a mo
   })
 }
 
+// The last board that the game prints for this input, without the lines' indents.
+fn last_board(input: Str, seed: Int) -> List<Text> {
+  lines = played(input, seed).lines()
+  heading = lines.find_last_where(line => line.starts_with("== Second")) else panic("it's drawn")
+  lines[heading..].map(line => "{line.trim()}")
+}
+
+test "the board says when the player is blocking Remy's move" with scenarios {
+  with_tool(() => {
+    expect last_board("claim 8 b\nwait 9\nmove 8 a\n", seed: 70)[5..7] == [
+      "C warm +2  Remy #10 medium-rare 40-49, seared 0/6   101  $18  20 + 0 = 20",
+      "You're blocking Remy's move to A at 20",
+    ]
+  })
+}
+
+test "a steak that's due before Remy's move doesn't block it" with scenarios {
+  with_tool(() => {
+    // The player's steak is on E, and due at 42.
+    expect last_board("wait 25\nclaim 1 e\n", seed: 402)
+      .has("Remy will turn at 35, move to E at 43, rest at 59")
+  })
+}
+
 test "it answers each line before the next is typed" with scenarios {
   with_tool(() => {
     process = start_command("--seed 1")
