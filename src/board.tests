@@ -26,6 +26,24 @@ test "the board shows both cooks' steaks, the computer's plans and the open orde
     """
 }
 
+test "a steak blocks Remy's move up to its due second, and only that steak's line says so" {
+  (due, line) = each(
+    (29, "Remy will turn at 20, move to A at 30, rest at 40"),
+    (30, "You're blocking Remy's move to A at 30"),
+    (31, "You're blocking Remy's move to A at 30"),
+  )
+  orders = [Order { ..medium, due }, medium, medium]
+  kitchen = after(kitchen_with(orders), [:start(0, :a), :start(1, :b), :wait(6), :start(2, :d)])
+  steps = [
+    Step { at: 20, action: :turn(1) },
+    Step { at: 30, action: :move(1, :a) },
+    Step { at: 33, action: :move(2, :b) },
+    Step { at: 40, action: :rest(1) },
+  ]
+  expect draw(kitchen, steps).filter(shown => shown.starts_with(note("")))[1..]
+    == [note(line), note("Remy will move to B at 33")]
+}
+
 test "advice names each thing that a steak can need" {
   half = Steak {}.cooked(:warm, 13).turned()
   (steak, now, text) = each(

@@ -1,5 +1,6 @@
 import random
 import ./fixtures { kitchen_with, meddle, medium }
+import ./kitchen { order_ids }
 import ./orders { Grade, Order, OrderId, deal }
 
 // The second at which a plain wait ends, after the player has claimed the first order.
@@ -202,4 +203,46 @@ test "the board shows Remy's new schedule once the player has taken a patch that
   expect shown.has((12, "move", "#1", "E"))
   expect game.play(:wait(999)).filter_map(event => deed_in(event)) == shown
   expect game.kitchen.tips(:computer) == 30
+}
+
+// Whether one of the player's steaks would be on the patch in that second, if nobody did anything.
+fn would_hold(take kitchen: Kitchen, patch: Patch, second: Int) -> Bool {
+  while not kitchen.is_over() and kitchen.now() < second { kitchen.act(:wait(1)) }
+  order_ids.any(id => kitchen.steak_of(:player, id)?.patch == patch)
+}
+
+// A player who keeps one steak on the grill, and moves it to a patch that Remy means to move to.
+// It waits until Remy is too busy to replan before the next board.
+fn get_in_the_way(game: Game, edit rng: random.Rng) -> Action {
+  kitchen = game.kitchen
+  mine = order_ids.first_where(id => kitchen.steak_of(:player, id) is not none)
+    else return meddle(kitchen, edit rng)
+  for step in game.computer.schedule {
+    :move(_, patch) = step.action else continue
+    move = Action.move(mine, patch)
+    is_busy = kitchen.clock(:computer) >= kitchen.now() + seconds_for(move)
+    if is_busy and kitchen.is_free(patch) { return move }
+  }
+
+  :wait(1)
+}
+
+test "the board shows Remy's move unless the player's steak would still be there" (seed: Int) {
+  var game = Game.new(Kitchen.new(deal(seed))), rng = random.new(seed)
+  while not game.kitchen.is_over() {
+    lines = game.view()
+    var warnings = List<Text>()
+    for step in game.computer.schedule {
+      :move(id, patch) = step.action else continue
+      is_blocked = would_hold(game.kitchen, patch, step.at)
+      expect plans_on(lines).has((step.at, "move", board.ticket(id), patch.letter)) != is_blocked
+      if is_blocked {
+        warnings.push("You're blocking Remy's move to {patch.letter} at {step.at}")
+      }
+    }
+
+    expect lines.filter(line => line.contains("blocking")).map(line => "{line.trim()}").sorted()
+      == warnings.sorted()
+    _ = game.play(get_in_the_way(game, edit rng))
+  }
 }
