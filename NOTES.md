@@ -7,7 +7,6 @@ SPEC.md is a short brief, so the numbers in the game are ours. These readings co
 - **What is resting?** It takes the steak off the grill and serves it. It's judged as it comes off, and cooks no further.
 - **What does "would currently finish it" mean?** If the player did nothing more, the computer's schedule would earn the full tip on the new order and on each steak that it already has. The player can still spoil it, by taking a patch that it counted on.
 - **Should Remy clear a steak that it has given up on?** It leaves it on the grill until it's binned, in case a patch comes free, and claims nothing meanwhile. That can last 20 seconds or more, as with `--seed 1164`, `wait`, `claim 4 a`. Resting it at once would cost the same $5, and free Remy and the patch.
-- **Should the board flag a plan that the player has spoiled?** Until Remy's next turn, it still shows a move to a patch that the player has just taken. It could mark that move as blocked.
 
 ## Rules that must always hold
 1. The cook with less time on the clock acts next, and I win a tie. An action costs its cook the listed seconds, and costs the other cook nothing.
@@ -19,6 +18,7 @@ SPEC.md is a short brief, so the numbers in the game are ours. These readings co
 7. The game always ends.
 8. A slow steak that I turn once, as cued and before its down side passes half, isn't lopsided if I serve it underdone for a tip, or in its first second in range, wherever I've moved it.
 9. A plain `wait` never passes a second in which one of my lines would say NOW.
+10. The board never shows Remy moving to a patch where my steak, left alone, would still be.
 
 ## Other rules
 - All twelve orders are open from second 0, numbered by when they're due. Each evening has four seared and three smoked, and each order can earn its full tip on an empty grill.
@@ -36,4 +36,5 @@ SPEC.md is a short brief, so the numbers in the game are ours. These readings co
 - A steak needs the heat of its wish while it could still have that and its grade. Otherwise it needs a heat that would get it to its grade in time, and earn more than staying put.
 - The computer hogs a patch only when one of the player's steaks on the grill needs it, that leaves no patch of that heat free, and its own schedule still earns every tip. It doesn't leave one such patch to hog another.
 - The board shows the computer's schedule as of its last turn. It may change that on its next: to fit in a new order, to take or stay on a patch that the player needs, or because the player has taken one that it counted on or freed one that it lacked.
+- If that schedule moves a steak to a patch that holds one of the player's, which is due in the second of the move or later, that steak's whole line is `You're blocking Remy's move to A at 20`. The lines of the computer's other steaks don't change.
 - When its schedule is spoiled, the computer settles for a smaller tip, with as many flaws as it takes. It gives up on a steak only if it finds no way to earn anything by it, and claims nothing more until it can promise the full tip on all that it holds.

@@ -34,7 +34,7 @@ With `--seed 6`, after `claim 12 a`, the board begins:
                         Remy will turn at 10, rest at 30
     E cool +1  free
 
-The `>` line says what your steak needs if it stays put. The open orders below it show how long each would take at each heat. Remy's schedule is on the board too, so if it counts on a patch, you can get there first. Remy will do the same to you.
+The `>` line says what your steak needs if it stays put. The open orders below it show how long each would take at each heat. Remy's schedule is on the board too, so if it counts on a patch, you can get there first, and the board says when you're blocking its move. Remy will do the same to you.
 
 A steak that won't reach its range in time where it lies still gets a cue, such as `> too slow here: turn at 28-30`, which is when its down side is about halfway to the range. That cue is a rule of thumb, and planning a move is your job.
 
@@ -65,6 +65,6 @@ A steak that won't reach its range in time where it lies still gets a cue, such 
 - The deal's mix of orders, and that each can earn its full tip.
 - That following the `>` line earns the full tip whenever the steak could earn it where it lies, and half if it can only be a little underdone.
 - Which seconds a slow steak's cue gives, and when a plain `wait` ends, including that it never passes a NOW.
-- The commands and all that's printed. That includes the score, the winner's name, and that the schedule on the board is the one that Remy follows.
+- The commands and all that's printed. That includes the score, the winner's name, that the schedule on the board is the one that Remy follows, and that it never shows a move to a patch where your steak would still be.
 
 Random games are also compared with a plain second-by-second model, after every action: the clocks, what's refused, the steaks, the orders that leave, the tips, the fines and the winner.

@@ -25,7 +25,7 @@ pub fn draw(kitchen: Kitchen, computer_steps: [Step]) -> List<Text> {
       lines.push(steak_row(label, id, kitchen.orders[id], on))
       lines.push(note(match on.cook {
         :player => advice(kitchen.orders[id], on, kitchen.now())
-        :computer => plans_for(id, computer_steps)
+        :computer => blocked_move(kitchen, id, computer_steps) else plans_for(id, computer_steps)
       }))
     } else {
       lines.push("{label}  free")
@@ -99,6 +99,24 @@ fn when(window: Window, now: Int) -> Text {
   }
 
   if window.from == window.to { "at {window.from}" } else { "at {window.from}-{window.to}" }
+}
+
+// Until its next turn, Remy's schedule may count on a patch that the player has taken.
+fn blocked_move(kitchen: Kitchen, id: OrderId, steps: [Step]) -> Text? {
+  for step in steps {
+    if step.action is :move(of, patch) and of == id and is_held(kitchen, patch, step.at) {
+      return "You're blocking Remy's move to {patch.letter} at {step.at}"
+    }
+  }
+
+  none
+}
+
+// Whether one of the player's steaks, if it's left alone, is still on the patch in that second.
+fn is_held(kitchen: Kitchen, patch: Patch, second: Int) -> Bool {
+  order_ids.any(id => {
+    kitchen.steak_of(:player, id)?.patch == patch and kitchen.orders[id].due >= second
+  })
 }
 
 fn plans_for(id: OrderId, steps: [Step]) -> Text {
