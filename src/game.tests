@@ -1,5 +1,5 @@
 import random
-import ./fixtures { kitchen_with, meddle, medium }
+import ./fixtures { after, kitchen_with, meddle, medium }
 import ./kitchen { order_ids }
 import ./orders { Grade, Order, OrderId, deal }
 
@@ -16,6 +16,17 @@ test "a plain wait ends when a steak needs turning" { expect wakes_at([medium], 
 test "it ends when a patch comes free" {
   // The computer rests its rare steak in second 10.
   expect wakes_at([medium, Order { ..medium, grade: :rare }], :d) == 11
+}
+
+test "it ends for each of the five patches, with nothing else to end it" {
+  // The computer rests a rare steak, before the player's on a cool patch needs anything.
+  (patch, mine, rested_at) =
+    each((Patch.a, Patch.d, 10), (:b, :d, 15), (:c, :d, 15), (:d, :e, 30), (:e, :d, 30))
+  orders = [Order { grade: :well_done, due: 100, tip: 16 }, Order { ..medium, grade: :rare }]
+  var game = Game.new(after(kitchen_with(orders), [:start(0, mine), :start(1, patch)]))
+  _ = game.stand_by()
+  expect game.kitchen.now() == rested_at + 1
+  expect game.kitchen.is_free(patch) and not cues.is_needed(game.kitchen, :player)
 }
 
 test "it ends when a steak is smoked, and has to move to be in time" {

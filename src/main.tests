@@ -158,6 +158,14 @@ test "a steak that's due before Remy's move doesn't block it" with scenarios {
   })
 }
 
+test "a plain wait ends after Remy moves off a patch" with scenarios {
+  with_tool(() => {
+    // Remy moves from E to A in second 32.
+    shown = last_board("wait\nwait\n", seed: 1)
+    expect shown[0].starts_with("== Second 33 ==") and shown.has("E cool +1  free")
+  })
+}
+
 test "it answers each line before the next is typed" with scenarios {
   with_tool(() => {
     process = start_command("--seed 1")
