@@ -1,12 +1,7 @@
 # Notes
 
 ## Open questions about the spec
-SPEC.md is a short brief, so the numbers in the game are ours. These readings could have gone another way:
-- **Who wins a tie on the clock?** The player, always. So the player also opens the game.
-- **When does an action take effect?** In the second that it starts. Its cost is how long the cook is busy afterward.
-- **What is resting?** It takes the steak off the grill and serves it. It's judged as it comes off, and cooks no further.
-- **What does "would currently finish it" mean?** If the player did nothing more, the computer's schedule would earn the full tip on the new order and on each steak that it already has. The player can still spoil it, by taking a patch that it counted on.
-- **Should Remy clear a steak that it has given up on?** It leaves it on the grill until it's binned, in case a patch comes free, and claims nothing meanwhile. That can last 20 seconds or more, as with `--seed 1164`, `wait`, `claim 4 a`. Resting it at once would cost the same $5, and free Remy and the patch.
+None.
 
 ## Rules that must always hold
 1. The cook with less time on the clock acts next, and I win a tie. An action costs its cook the listed seconds, and costs the other cook nothing.
@@ -21,6 +16,11 @@ SPEC.md is a short brief, so the numbers in the game are ours. These readings co
 10. The board never shows Remy moving to a patch where my steak, left alone, would still be.
 
 ## Other rules
+SPEC.md is a short brief, so the numbers in the game are ours.
+- The player wins every tie on the clock, and so opens the game.
+- An action takes effect in the second that it starts. Its cost is how long the cook is busy afterward.
+- Resting takes a steak off the grill and serves it. It's judged as it comes off, and cooks no further.
+- A schedule "would currently finish" an order if, with the player doing nothing more, it would earn the full tip on that order and on each steak that the computer already has. The player can still spoil it, by taking a patch that it counted on.
 - All twelve orders are open from second 0, numbered by when they're due. Each evening has four seared and three smoked, and each order can earn its full tip on an empty grill.
 - An open order goes, at no cost to anyone, once even the hot patch couldn't cook it in time.
 - A steak that's still on the grill after its due second is binned, which frees its patch.
@@ -38,3 +38,4 @@ SPEC.md is a short brief, so the numbers in the game are ours. These readings co
 - The board shows the computer's schedule as of its last turn. It may change that on its next: to fit in a new order, to take or stay on a patch that the player needs, or because the player has taken one that it counted on or freed one that it lacked.
 - If that schedule moves a steak to a patch that holds one of the player's, which is due in the second of the move or later, that steak's whole line is `You're blocking Remy's move to A at 20`. The lines of the computer's other steaks don't change.
 - When its schedule is spoiled, the computer settles for a smaller tip, with as many flaws as it takes. It gives up on a steak only if it finds no way to earn anything by it, and claims nothing more until it can promise the full tip on all that it holds.
+- The computer may keep a steak that it has given up on until it's binned, since it often saves one later.
