@@ -21,6 +21,13 @@ pub type Cue =
 pub fn cue(order: Order, on: Grilling, now: Int) -> Cue {
   require 0 <= now <= order.due
 
+  // A slow steak that's turned as cued, before its down side passes half, is safe from then on.
+  claim if result is :turn_slow(window) and 2 * on.steak.down.doneness() <= order.grade.low {
+    every at in window.from..=window.to {
+      comes_out_even(order, on.steak.down.doneness() + on.patch.heat.rate * (at - now))
+    }
+  }
+
   heat = on.patch.heat
   if order.miss(on.steak) > 0 { return :overdone }
   ripe = ripe_window(order, on.steak, heat, now) else return slow_cue(order, on, now)
@@ -36,6 +43,18 @@ pub fn cue(order: Order, on: Grilling, now: Int) -> Cue {
   best = rooms.max()
   turn = window_where(now, ripe.to, at => rooms[at - now] > 0 and rooms[at - now] == best)
   if turn is some(window) { :turn(window) } else { :rest_lopsided(ripe) }
+}
+
+// Whether a steak that keeps this doneness on its upper side is even whenever it's underdone but
+// earns a tip, and in its first second in its grade. How the other side gets there doesn't matter.
+spec fn comes_out_even(order: Order, up: Int) -> Bool {
+  every steak: Steak {
+    if steak.up.doneness() == up and order.miss(steak) < 0 {
+      (order.earnings(steak) < 0 or steak.is_even()) and every heat: Heat {
+        order.miss(steak.cooked(heat, 1)) < 0 or steak.cooked(heat, 1).is_even()
+      }
+    }
+  }
 }
 
 // A slow steak is best turned when its down side is at most this far short of half its grade.
@@ -82,6 +101,10 @@ fn rest_window(ripe: Window, steak: Steak, heat: Heat, now: Int, earliest: Int) 
 
 // The first run of seconds from `first` to `last` that pass the test.
 fn window_where(first: Int, last: Int, passes: fn(Int) -> Bool) -> Window? {
+  claim if result is some(window) {
+    first <= window.from <= window.to <= last and every at in window.from..=window.to { passes(at) }
+  }
+
   for from in first..=last {
     if not passes(from) { continue }
     var to = from
