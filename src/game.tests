@@ -119,10 +119,9 @@ test "a plain wait passes no second in which a line would say NOW" (seed: Int) {
 
     var watched = copy game
     _ = game.stand_by()
-    _ = watched.play(:wait(1))
-    while watched.kitchen.now() < game.kitchen.now() {
-      expect not says_now(watched)
+    for _ in 1..game.kitchen.now() - watched.kitchen.now() {
       _ = watched.play(:wait(1))
+      expect not says_now(watched)
     }
   }
 }
