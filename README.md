@@ -55,7 +55,7 @@ A steak that won't reach its range in time where it lies still gets a cue, such 
 - When it sets out to take a patch from you, one of your steaks is on another heat, it leaves no patch of this heat free, and its own tips are safe. Whether your steak really needs that heat is only tested.
 
 **A slow steak's cue**
-- If you turn a slow steak once, in a second that its cue gives and before its down side passes half of its range's low end, it isn't lopsided when you serve it underdone for a tip, or in its first second in range, wherever you've moved it. That it gets a cue at all, and that the board prints those seconds, is only tested.
+- If you turn a slow steak once, as it's cued on the patch where it lies and before its down side passes half of its range's low end, it isn't lopsided when you serve it underdone for a tip, or in its first second in range, wherever you move it afterward. That it gets a cue at all, and that the board prints those seconds, is only tested.
 
 **The end**
 - Remy's turns always come to an end, each of yours is later than the last, and the game is over once both clocks pass the last deadline.
