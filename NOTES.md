@@ -14,6 +14,9 @@ None.
 8. A slow steak that I turn once, as cued and before its down side passes half, isn't lopsided if I serve it underdone for a tip, or in its first second in range, wherever I've moved it.
 9. A plain `wait` never passes a second in which one of my lines would say NOW.
 10. The board never shows Remy moving to a patch where my steak, left alone, would still be.
+11. If I type only `go`, and Remy takes no patch that my schedule moves to, every booked steak earns its full tip.
+12. I'm told that something doesn't fit only when no schedule works.
+13. Booking bends no rule: the evening goes just as if I'd typed the same claims, steps and waits by hand.
 
 ## Other rules
 SPEC.md is a short brief, so the numbers in the game are ours.
@@ -26,7 +29,7 @@ SPEC.md is a short brief, so the numbers in the game are ours.
 - A steak that's still on the grill after its due second is binned, which frees its patch.
 - A halved tip is rounded down. Level tips are a draw.
 - The game ends when no order is open or on the grill.
-- A wait is from 1 to 999 seconds, and one with a number isn't cut short. A plain one lasts at least a second, even if a line already says NOW. It ends when a line says NOW, a steak is due, a patch comes free, a patch that a steak needs is free, or it's a steak's last second to keep its best tip by staying or moving.
+- A wait is from 1 to 999 seconds, and one with a number isn't cut short. A plain one lasts at least a second, even if a line already says NOW. It ends when a line says NOW, a steak is due, a patch comes free, a patch that a steak needs is free, or it's a steak's last second to keep its best tip by staying or moving. A booked steak ends it only when its line says NOW or its booking is lost.
 - A steak is *slow* if it won't reach its range where it lies by its due second. Its *half* is half of its range's low end.
   - It's cued to turn only while its upper side has less than half minus 4, and never for a second later than two before it's due.
   - The cue gives the seconds in which its down side has from half minus 4 to half, if it stays put. Past half, and up to half plus 9, it's `too slow here: turn NOW`.
@@ -39,3 +42,17 @@ SPEC.md is a short brief, so the numbers in the game are ours.
 - If that schedule moves a steak to a patch that holds one of the player's, which is due in the second of the move or later, that steak's whole line is `You're blocking Remy's move to A at 20`. The lines of the computer's other steaks don't change.
 - When its schedule is spoiled, the computer settles for a smaller tip, with as many flaws as it takes. It gives up on a steak only if it finds no way to earn anything by it, and claims nothing more until it can promise the full tip on all that it holds.
 - The computer may keep a steak that it has given up on until it's binned, since it often saves one later.
+
+### Bookings
+- `book 3 d` for a steak of mine replaces any earlier booking for it. Every other `book` is a claim, and can first be refused as `claim` would be. Any `book` is refused unless a schedule works for it and all my other bookings.
+- `fit` lists just what `book` would accept, with a line for each starting patch that has a finish. My own steak starts where it lies. Any other order that isn't open is refused as by `claim`.
+- `go` does the step that's due now. If none is, it waits as a plain `wait` does, and then does a step only if one is due. With no bookings it's refused.
+- Only claims, steps and waits cost seconds. `book`, `drop` and `go` end with one board, unless they're refused. `fit` prints none.
+- In a schedule, each booked steak gets one move if it isn't on its finishing patch, one turn at most, and a rest. Turns that it has already had don't count.
+- A schedule *works* if, with Remy doing nothing more, I could take each step in its second, and every booked steak would earn its full tip. Remy's steaks and my unbooked ones only hold their patches, through their due seconds.
+- The schedule is worked out afresh for each board, and each second of a plain wait, but not during a numbered wait or another action. Of those that work, it's the one with the earliest move for the lowest-numbered steak, then its earliest rest, then no turn or else the earliest, and then likewise for the next steak.
+- A booked steak's whole line gives its steps in order.
+- A booked steak that I move by hand is then booked to finish there. One that's rested or binned just stops being booked.
+- When no schedule works, the set of bookings that works and has the most in tips is kept. On a tie, it's the set with the lowest number that the other lacks. Each of the others gets its cue back, and a line, in number order after that second's events so far. `drop` can lose other bookings too, since the dropped steak then holds its patch.
+- Remy can't see my bookings, so it hogs a patch that a booked steak needs just as for any other.
+- Every reply comes within a second.
