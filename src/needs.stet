@@ -1,0 +1,55 @@
+// What a timing needs of the things that steaks compete for: the cook's hands and the patches.
+import ./grill { Patch }
+import ./kitchen { Action, seconds_for }
+import ./orders { Second }
+import ./timings { Timing }
+
+// The seconds from one to another, including both. `from` may be the later: see `Needs.shared`.
+data Span { from: Int, to: Int }
+
+const no_span = Span { from: Int.max_value(), to: Int.min_value() }
+
+fn Span.meets(self, other: Span) -> Bool { @from <= other.to and other.from <= @to }
+
+fn Span.shared(self, other: Span) -> Span {
+  Span { from: max(@from, other.from), to: min(@to, other.to) }
+}
+
+// The hands are needed for the move, the turn and the rest.
+pub type Needs { hands: [Span; 3], patches: [Span; 5] }
+
+pub fn needs_of(timing: Timing) -> Needs {
+  var patches = [no_span; 5]
+  patches[Int(timing.start)] = Span { from: 0, to: timing.move_at else timing.rest_at }
+  if timing.move_at is some(at) {
+    patches[Int(timing.finish)] = Span { from: at, to: timing.rest_at }
+  }
+
+  hands = [
+    busy(timing.move_at, :move(timing.id, timing.finish)),
+    busy(timing.turn_at, :turn(timing.id)),
+    busy(timing.rest_at, :rest(timing.id)),
+  ]
+  Needs { hands, patches }
+}
+
+fn busy(at: Second?, action: Action) -> Span {
+  from = at else return no_span
+  Span { from, to: from + seconds_for(action) - 1 }
+}
+
+pub fn Needs.clashes(self, other: Needs) -> Bool {
+  @hands.any(span => other.hands.any(others => span.meets(others)))
+    or Patch.all.any(patch => @patches[Int(patch)].meets(other.patches[Int(patch)]))
+}
+
+// What's needed whichever of the two is chosen. Two spans with a gap between them share one that
+// runs backward. That isn't empty, since whatever covers the whole gap still meets them both.
+pub fn Needs.shared(self, other: Needs) -> Needs {
+  var both = self
+  for at in 0..3 { both.hands[at] = @hands[at].shared(other.hands[at]) }
+  for at in 0..5 { both.patches[at] = @patches[at].shared(other.patches[at]) }
+  both
+}
+
+pub fn clash(a: Timing, b: Timing) -> Bool { needs_of(a).clashes(needs_of(b)) }
