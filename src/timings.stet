@@ -22,11 +22,16 @@ pub fn Timing.steps(self) -> Schedule {
   steps.sorted_by(step => step.at)
 }
 
+// The earlier move is preferred, then the earlier rest, and then no turn or else the earlier one.
+pub fn Timing.is_sooner(self, other: Timing) -> Bool { @rank() < other.rank() }
+
+fn Timing.rank(self) -> (Int, Int, Int) { (@move_at else -1, @rest_at, @turn_at else -1) }
+
 const move_seconds = seconds_for(:move(0, :a))
 const turn_seconds = seconds_for(:turn(0))
 
 // Every timing that earns the full tip on the player's steak, if it may be moved to `finish` from
-// the second `free_from` on. They're listed by their moves, then their rests, then their turns.
+// the second `free_from` on. The soonest is listed first.
 pub fn timings_for(kitchen: Kitchen, id: OrderId, finish: Patch, free_from: Int) -> List<Timing> {
   on = kitchen.steak_of(:player, id) else return []
   order = kitchen.orders[id]

@@ -1,0 +1,59 @@
+import random
+import ./grill { Patch }
+
+fn resting(id: Int, rest_at: Int) -> Timing {
+  Timing { id, start: Patch.all[id], finish: Patch.all[id], move_at: none, turn_at: none, rest_at }
+}
+
+// The soonest rests for steaks that may each be rested in any of these seconds.
+fn rests(seconds: [List<Int>]) -> List<Int>? {
+  choices = List.filled_by(seconds.size, id => seconds[id].map(at => resting(id, at)))
+  soonest(choices).map(timetable => timetable.map(timing => Int(timing.rest_at)))
+}
+
+expect rests([]) == []
+expect rests([[10], []]) is none
+expect rests([[10, 14], [10, 14]]) == [10, 14]
+expect rests([[14, 10], [18, 14, 10]]) == [10, 14]
+expect rests([[10, 14], [10]]) == [14, 10]
+expect rests([[10, 14], [10, 14], [10, 14]]) is none
+
+test "three steaks that can't go together are found out, however loose the others are" {
+  loose = List.filled_by(900, at => 100 + at)
+  expect rests([loose, loose, [10, 14], [10, 14], [10, 14]]) is none
+}
+
+// Tries every combination, in the order that they're listed.
+fn first_by_trial(choices: [List<Timing>], chosen: Timetable) -> Timetable? {
+  timings = choices.get(chosen.size) else return chosen
+  for timing in timings {
+    if chosen.any(other => clash(timing, other)) { continue }
+    if first_by_trial(choices, chosen + [timing]) is some(timetable) { return timetable }
+  }
+
+  none
+}
+
+fn random_timings(id: Int, edit rng: random.Rng) -> List<Timing> {
+  finish = Patch.all[rng.below(5)]
+  timings = List.filled_by(1 + rng.below(12), _ => {
+    move_at = rng.below(40)
+    rest_at = move_at + 5 + rng.below(12)
+    Timing {
+      ..resting(id, rest_at),
+      finish,
+      move_at: if finish == Patch.all[id] { none } else { move_at },
+      turn_at: if rng.below(3) == 0 { none } else { move_at + 3 },
+    }
+  })
+
+  timings.sorted_by(timing => (timing.move_at else 0, timing.rest_at, timing.turn_at else 0))
+}
+
+test "the search gives the same answer as trying every combination" (seed: Int) {
+  var rng = random.new(seed)
+  choices = List.filled_by(2 + rng.below(4), id => random_timings(id, edit rng))
+  expected = first_by_trial(choices, [])
+  expect soonest(choices) == expected
+  expect soonest(choices.map(timings => timings.reversed())) == expected
+}
