@@ -1,0 +1,32 @@
+// The player's bookings, and the schedule that's planned for them.
+import ./grill { Patch }
+import ./kitchen { Kitchen, order_ids }
+import ./orders { OrderId }
+import ./timetable { Choices, Timetable, find, soonest }
+import ./timings { timings_for }
+
+// A steak whose steps are to be planned, and the patch that it's to finish on. Lists of them are
+// kept in number order.
+pub data Booking { id: OrderId, finish: Patch }
+
+// Whether any schedule works for the bookings.
+pub fn fit(kitchen: Kitchen, bookings: [Booking]) -> Bool {
+  find(choices_for(kitchen, bookings)) is not none
+}
+
+// Of the schedules that work, the one that's soonest for the lowest-numbered steak, and so on.
+pub fn timetable_for(kitchen: Kitchen, bookings: [Booking]) -> Timetable? {
+  soonest(choices_for(kitchen, bookings))
+}
+
+fn choices_for(kitchen: Kitchen, bookings: [Booking]) -> Choices {
+  bookings.map(booking => {
+    timings_for(kitchen, booking.id, booking.finish, free_from(kitchen, bookings, booking.finish))
+  })
+}
+
+// A steak that isn't booked holds its patch through its due second.
+fn free_from(kitchen: Kitchen, bookings: [Booking], patch: Patch) -> Int {
+  holder = order_ids.first_where(id => kitchen.statuses[id].patch() == patch) else return 0
+  if bookings.any(booking => booking.id == holder) { 0 } else { kitchen.orders[holder].due + 1 }
+}

@@ -1,0 +1,88 @@
+import random
+import ./fixtures { after, kitchen_with, medium }
+import ./kitchen { Action, seconds_for }
+import ./orders { Grade, Order }
+import ./schedule { Step, rehearse }
+
+fn booked(pairs: [(OrderId, Patch)]) -> List<Booking> {
+  pairs.map(((id, finish)) => Booking { id, finish })
+}
+
+const slow = Order { grade: :well_done, due: 100, tip: 16 }
+
+test "a steak that isn't booked holds its patch through its due second, whoever's it is" {
+  opening =
+    each<List<Action>>([:start(0, :d), :start(1, :a)], [:start(0, :d), :wait(99), :start(1, :a)])
+  kitchen = after(kitchen_with([slow, Order { ..medium, due: 40 }]), opening)
+  expect timetable_for(kitchen, booked([(0, :a)]))?.first()?.move_at == 41
+}
+
+test "a booked steak's patch is free once it's been rested" {
+  kitchen = after(kitchen_with([slow, medium]), [:start(0, :d), :wait(99), :start(1, :a)])
+  timetable = timetable_for(kitchen, booked([(0, :a), (1, :a)])) else panic("they fit")
+  expect (timetable[1].rest_at, timetable[0].move_at else 0) == (23, 27)
+}
+
+test "two steaks can't swap patches" {
+  kitchen = after(kitchen_with([slow, slow]), [:start(0, :d), :wait(99), :start(1, :e)])
+  expect not fit(kitchen, booked([(0, :e), (1, :d)])) and fit(kitchen, booked([(0, :e), (1, :b)]))
+}
+
+fn steps_of(timetable: Timetable) -> List<Step> {
+  timetable.flat_map(timing => timing.steps()).sorted_by(step => step.at)
+}
+
+// The model: tries each steak's timings in order, and plays every combination out in the kitchen.
+fn first_that_pays(kitchen: Kitchen, choices: Choices, chosen: Timetable) -> Timetable? {
+  steps = steps_of(chosen)
+  for at in 1..steps.size {
+    if steps[at - 1].at + seconds_for(steps[at - 1].action) > steps[at].at { return none }
+  }
+
+  if choices.get(chosen.size) is some(timings) {
+    for timing in timings {
+      if first_that_pays(kitchen, choices, chosen + [timing]) is some(found) { return found }
+    }
+
+    return none
+  }
+
+  end = try rehearse(kitchen, :player, steps)
+  pays = chosen.all(timing => end.earned(:player, timing.id) == kitchen.orders[timing.id].tip)
+  if pays { chosen } else { none }
+}
+
+// Remy has one steak and the player three, all due soon so that the model has few timings to try.
+fn busy_kitchen(edit rng: random.Rng) -> Kitchen {
+  var patches = copy Patch.all[..]
+  rng.shuffle(edit patches)
+  orders = List.filled_by(4, id => {
+    Order { grade: Grade.all[rng.below(3)], due: 30 + rng.below(24), tip: 16 + id }
+  })
+
+  after(kitchen_with(orders), [
+    :start(0, patches[0]),
+    :start(3, patches[3]),
+    :start(1, patches[1]),
+    :wait(99),
+    :start(2, patches[2]),
+  ])
+}
+
+// Bookings for some of the player's steaks, each of which could earn its tip if it were alone.
+fn random_bookings(kitchen: Kitchen, edit rng: random.Rng) -> List<Booking> {
+  order_ids.filter_map(id => {
+    finishes = Patch.all.filter(patch => not timings_for(kitchen, id, patch, 0).is_empty())
+    if rng.below(5) == 0 { none } else { Booking { id, finish: try rng.choice(finishes) } }
+  })
+}
+
+test "the schedule is the first that pays in full when it's played out" (seed: Int) {
+  var rng = random.new(seed)
+  kitchen = busy_kitchen(edit rng)
+  bookings = random_bookings(kitchen, edit rng)
+  choices = bookings.map(booking => timings_for(kitchen, booking.id, booking.finish, 0))
+  expected = first_that_pays(kitchen, choices, [])
+  expect timetable_for(kitchen, bookings) == expected
+  expect fit(kitchen, bookings) == (expected is not none)
+}
