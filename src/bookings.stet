@@ -19,6 +19,21 @@ pub fn timetable_for(kitchen: Kitchen, bookings: [Booking]) -> Timetable? {
   soonest(choices_for(kitchen, bookings))
 }
 
+// The schedule for all the bookings, or if none works, for the best-paid set of them that does.
+pub fn best_timetable(kitchen: Kitchen, bookings: [Booking]) -> Timetable {
+  // A set comes before any that lacks its lowest number, and the sort keeps that order for ties.
+  var sets: List<List<Booking>> = [[]]
+  for booking in bookings.reversed() { sets = sets.map(set => [booking] + set) + sets }
+  sets.sort_by(set => -set.sum(booking => Int(kitchen.orders[booking.id].tip)))
+
+  // Every set has to be tried, since a steak that's left out then holds its patch.
+  for set in sets {
+    if timetable_for(kitchen, set) is some(timetable) { return timetable }
+  }
+
+  []
+}
+
 fn choices_for(kitchen: Kitchen, bookings: [Booking]) -> Choices {
   bookings.map(booking => {
     timings_for(kitchen, booking.id, booking.finish, free_from(kitchen, bookings, booking.finish))

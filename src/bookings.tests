@@ -56,8 +56,8 @@ fn first_that_pays(kitchen: Kitchen, choices: Choices, chosen: Timetable) -> Tim
 fn busy_kitchen(edit rng: random.Rng) -> Kitchen {
   var patches = copy Patch.all[..]
   rng.shuffle(edit patches)
-  orders = List.filled_by(4, id => {
-    Order { grade: Grade.all[rng.below(3)], due: 30 + rng.below(24), tip: 16 + id }
+  orders = List.filled_by(4, _ => {
+    Order { grade: Grade.all[rng.below(3)], due: 30 + rng.below(24), tip: 8 + 8 * rng.below(3) }
   })
 
   after(kitchen_with(orders), [
@@ -85,4 +85,41 @@ test "the schedule is the first that pays in full when it's played out" (seed: I
   expected = first_that_pays(kitchen, choices, [])
   expect timetable_for(kitchen, bookings) == expected
   expect fit(kitchen, bookings) == (expected is not none)
+}
+
+fn kept(kitchen: Kitchen, bookings: [Booking]) -> List<OrderId> {
+  best_timetable(kitchen, bookings).map(timing => timing.id)
+}
+
+test "of two steaks that can't both have a patch, the better paid is kept, or else the first" {
+  (tip, id) = each((15, 0), (16, 0), (17, 1))
+  seared = Order { ..medium, wish: :seared, due: 28 }
+  orders = [seared, Order { ..seared, tip }]
+  kitchen = after(kitchen_with(orders), [:start(0, :b), :wait(99), :start(1, :c)])
+  expect kept(kitchen, booked([(0, :a), (1, :a)])) == [id]
+}
+
+// The model: compares every set that fits with the best so far.
+fn best_by_trial(kitchen: Kitchen, bookings: [Booking]) -> List<OrderId> {
+  var best = List<OrderId>()
+  for bits in 0..1 << bookings.size {
+    var set = List<Booking>()
+    for at, booking in bookings {
+      if ((bits >> at) & 1) == 1 { set.push(booking) }
+    }
+
+    ids = set.map(booking => booking.id)
+    lead = ids.sum(id => Int(kitchen.orders[id].tip)) - best.sum(id => Int(kitchen.orders[id].tip))
+    wins_tie = order_ids.first_where(id => ids.has(id) != best.has(id)) is some(id) and ids.has(id)
+    if (lead > 0 or (lead == 0 and wins_tie)) and fit(kitchen, set) { best = ids }
+  }
+
+  best
+}
+
+test "the bookings that are kept are the best-paid set that fits" (seed: Int) {
+  var rng = random.new(seed)
+  kitchen = busy_kitchen(edit rng)
+  bookings = random_bookings(kitchen, edit rng)
+  expect kept(kitchen, bookings) == best_by_trial(kitchen, bookings)
 }
