@@ -79,12 +79,19 @@ fn random_bookings(kitchen: Kitchen, edit rng: random.Rng) -> List<Booking> {
 
 test "the schedule is the first that pays in full when it's played out" (seed: Int) {
   var rng = random.new(seed)
-  kitchen = busy_kitchen(edit rng)
-  bookings = random_bookings(kitchen, edit rng)
-  choices = bookings.map(booking => timings_for(kitchen, booking.id, booking.finish, 0))
-  expected = first_that_pays(kitchen, choices, [])
-  expect timetable_for(kitchen, bookings) == expected
-  expect fit(kitchen, bookings) == (expected is not none)
+  loop {
+    kitchen = busy_kitchen(edit rng)
+    bookings = random_bookings(kitchen, edit rng)
+    choices = bookings.map(booking => timings_for(kitchen, booking.id, booking.finish, 0))
+    var combinations = 1
+    for timings in choices { combinations *= timings.size }
+    if combinations > 100_000 { continue }  // The model could take minutes.
+
+    expected = first_that_pays(kitchen, choices, [])
+    expect timetable_for(kitchen, bookings) == expected
+    expect fit(kitchen, bookings) == (expected is not none)
+    return
+  }
 }
 
 fn kept(kitchen: Kitchen, bookings: [Booking]) -> List<OrderId> {
