@@ -4,6 +4,7 @@ import ./grill { Heat, Patch, Steak }
 import ./kitchen { Action, Cook, Grilling, Kitchen, order_ids }
 import ./orders { Order, OrderId }
 import ./schedule { Step }
+import ./timings { Timing }
 
 pub fn name_of(cook: Cook) -> Str {
   if cook == :player { "You" } else { "Remy" }
@@ -16,7 +17,7 @@ pub fn dollars(amount: Int) -> Text {
 }
 
 // Draws the player's turn. The computer's schedule is no secret, so the player can get in its way.
-pub fn draw(kitchen: Kitchen, computer_steps: [Step]) -> List<Text> {
+pub fn draw(kitchen: Kitchen, computer_steps: [Step], booked: [Timing] = []) -> List<Text> {
   var lines: List<Text> = ["", heading(kitchen), row("GRILL", "", "DUE", "TIP", "DOWN + UP")]
   for patch in Patch.all {
     label = "{patch.letter} {patch.heat.name.pad_end(4)} +{patch.heat.rate}"
@@ -24,7 +25,8 @@ pub fn draw(kitchen: Kitchen, computer_steps: [Step]) -> List<Text> {
         and kitchen.statuses[id] is :grilling(on) {
       lines.push(steak_row(label, id, kitchen.orders[id], on))
       lines.push(note(match on.cook {
-        :player => advice(kitchen.orders[id], on, kitchen.now())
+        :player =>
+          booked_steps(id, booked, kitchen.now()) else advice(kitchen.orders[id], on, kitchen.now())
         :computer => blocked_move(kitchen, id, computer_steps) else plans_for(id, computer_steps)
       }))
     } else {
@@ -91,6 +93,15 @@ fn advice(order: Order, on: Grilling, now: Int) -> Text {
 
   wish = order.unmet_wish(on.steak) else return "> {next}"
   "> {next}; needs {wish.seconds - on.steak.seconds_at(wish.heat)}s more on {wish.heat.name}"
+}
+
+fn booked_steps(id: OrderId, booked: [Timing], now: Int) -> Text? {
+  timing = try booked.first_where(each => each.id == id)
+  steps = timing.steps().filter_map(step => {
+    "{try planned(step.action, id)} {when(Window { from: step.at, to: step.at }, now)}"
+  })
+
+  "> booked: {steps.join(", ")}"
 }
 
 fn when(window: Window, now: Int) -> Text {

@@ -1,6 +1,6 @@
 // The player's bookings, and the schedule that's planned for them.
 import ./grill { Patch }
-import ./kitchen { Kitchen, order_ids }
+import ./kitchen { Action, Kitchen, order_ids }
 import ./orders { OrderId }
 import ./timetable { Choices, Timetable, find, soonest }
 import ./timings { timings_for }
@@ -8,6 +8,27 @@ import ./timings { timings_for }
 // A steak whose steps are to be planned, and the patch that it's to finish on. Lists of them are
 // kept in number order.
 pub data Booking { id: OrderId, finish: Patch }
+
+pub type Objection = no_fit(OrderId) | not_booked(OrderId)
+
+pub fn bookings_in(timetable: Timetable) -> List<Booking> {
+  timetable.map(timing => Booking { id: timing.id, finish: timing.finish })
+}
+
+// The booking takes the place of any earlier one for its steak.
+pub fn with_booking(bookings: [Booking], booking: Booking) -> List<Booking> {
+  bookings.filter(other => other.id < booking.id)
+    + [booking]
+    + bookings.filter(other => other.id > booking.id)
+}
+
+// The bookings once the player's action has led to this kitchen. A steak that's been moved is to
+// finish there, and one that has left the grill is no longer booked.
+pub fn bookings_after(bookings: [Booking], action: Action, kitchen: Kitchen) -> List<Booking> {
+  bookings.filter(booking => kitchen.steak_of(:player, booking.id) is not none).map(booking => {
+    if action is :move(id, finish) and id == booking.id { Booking { id, finish } } else { booking }
+  })
+}
 
 // Whether any schedule works for the bookings.
 pub fn fit(kitchen: Kitchen, bookings: [Booking]) -> Bool {

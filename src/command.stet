@@ -3,7 +3,14 @@ import ./grill { Patch }
 import ./kitchen { Action, Pause, longest_wait }
 import ./orders { OrderId, order_count }
 
-pub type Command = act(Action) | stand_by | look | help | quit
+pub type Command =
+  | act(Action)
+  | stand_by
+  | book(OrderId, Patch, Patch?)
+  | drop(OrderId)
+  | look
+  | help
+  | quit
 
 pub table Mistake | message: Text {
   unknown         | "I don't know that command. Type help for the list."
@@ -11,6 +18,8 @@ pub table Mistake | message: Text {
   move_usage      | "Name an order and a patch, as in: move 3 a"
   turn_usage      | "Name one order, as in: turn 3"
   rest_usage      | "Name one order, as in: rest 3"
+  book_usage      | "Name an order and one or two patches, as in: book 3 a d"
+  drop_usage      | "Name one order, as in: drop 3"
   bad_order       | "The orders are numbered 1 to {order_count}."
   bad_patch       | "The patches are A, B, C, D and E."
   bad_pause       | "Wait from 1 to {longest_wait} seconds, as in: wait 5"
@@ -33,6 +42,12 @@ pub fn parse(line: Str) -> Command {
     ("wait" | "w", []) => :stand_by
     ("wait" | "w", [seconds]) => :act(:wait(parse_pause(seconds)))
     ("wait" | "w", _) => fail Mistake.bad_pause
+    ("book" | "b", [id, patch]) => :book(parse_order(id), parse_patch(patch), none)
+    ("book" | "b", [id, patch, finish]) =>
+      :book(parse_order(id), parse_patch(patch), parse_patch(finish))
+    ("book" | "b", _) => fail Mistake.book_usage
+    ("drop" | "d", [id]) => :drop(parse_order(id))
+    ("drop" | "d", _) => fail Mistake.drop_usage
     ("look" | "l", []) => :look
     ("help" | "h" | "?", _) => :help
     ("quit" | "q", []) => :quit

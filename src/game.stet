@@ -1,5 +1,6 @@
 // One evening against the computer, seen from the player's turns.
 import ./board
+import ./bookings { Booking, Objection, bookings_after, bookings_in, with_booking }
 import ./computer { Computer }
 import ./cues
 import ./grill { Patch }
@@ -7,8 +8,13 @@ import ./kitchen { Action, Kitchen, is_next, seconds_for }
 import ./orders { OrderId }
 import ./outlook
 import ./story
+import ./timetable { Timetable }
 
-pub type Game { pub readonly kitchen: Kitchen, computer: Computer }
+pub type Game {
+  pub readonly kitchen: Kitchen,
+  computer: Computer,
+  timetable: Timetable = [],  // The steps of the player's booked steaks.
+}
   // The player is only ever asked on their own turn.
   claim @kitchen.is_over() or @kitchen.next_cook() == :player
 
@@ -42,8 +48,9 @@ pub proof fn assured_orders_pay(game: Game, id: OrderId) {
   claim game.kitchen.earned(:computer, id) == game.kitchen.orders[id].tip
 }
 
-// Takes the player's action and then all of the computer's, and returns what happened.
-pub fn Game.play(edit self, action: Action) -> List<Text> {
+// Takes the player's action and then all of the computer's, and returns what happened. A claim
+// may come with a booking for its steak.
+pub fn Game.play(edit self, action: Action, booking: Booking? = none) -> List<Text> {
   claim fails == ((old @kitchen).refusal(action) is not none)
   claim if fails { self == old self }
 
@@ -85,7 +92,45 @@ pub fn Game.play(edit self, action: Action) -> List<Text> {
     events.append(told)
   }
 
-  events
+  var wanted = bookings_in(@timetable)
+  if booking is some(added) { wanted = with_booking(wanted, added) }
+  events + replan(edit @timetable, @kitchen, bookings_after(wanted, action, @kitchen))
+}
+
+// Works out the schedule afresh, and tells of each booking that no longer fits.
+fn replan(edit timetable: Timetable, kitchen: Kitchen, wanted: [Booking]) -> List<Text> {
+  timetable = bookings.best_timetable(kitchen, wanted)
+  lost = wanted.filter(booking => not is_booked(timetable, booking.id))
+  lost.map(booking => story.lost_booking(booking.id, kitchen.now()))
+}
+
+fn is_booked(timetable: Timetable, id: OrderId) -> Bool { timetable.any(timing => timing.id == id) }
+
+// Claims an order for the patch and books it. With no `finish`, it's to finish on that patch, and
+// may be a steak that the player already has.
+pub fn Game.book(edit self, id: OrderId, patch: Patch, finish: Patch?) -> List<Text> {
+  booking = Booking { id, finish: finish else patch }
+  wanted = with_booking(bookings_in(@timetable), booking)
+  if finish is none and @kitchen.steak_of(:player, id) is not none {
+    @timetable = bookings.timetable_for(@kitchen, wanted) else fail Objection.no_fit(id)
+    return []
+  }
+
+  if not bookings.fit(after_claim(@kitchen, id, patch), wanted) { fail Objection.no_fit(id) }
+  @play(:start(id, patch), booking)
+}
+
+// The kitchen just after the player's claim, before the computer has replied.
+fn after_claim(take kitchen: Kitchen, id: OrderId, patch: Patch) -> Kitchen {
+  kitchen.act(:start(id, patch))
+  kitchen
+}
+
+// Ends a booking. Its steak then holds its patch, which other bookings may have counted on.
+pub fn Game.drop(edit self, id: OrderId) -> List<Text> {
+  if not is_booked(@timetable, id) { fail Objection.not_booked(id) }
+  wanted = bookings_in(@timetable).filter(booking => booking.id != id)
+  replan(edit @timetable, @kitchen, wanted)
 }
 
 // Waits a second at a time, until one of the player's steaks needs them or a patch comes free.
@@ -132,7 +177,7 @@ pub fn Game.view(self) -> List<Text> {
   claim terminates
 
   if @kitchen.is_over() { return story.ending(@kitchen) }
-  var lines = board.draw(@kitchen, @computer.schedule)
+  var lines = board.draw(@kitchen, @computer.schedule, @timetable)
   lines.push(prompt)
   lines
 }

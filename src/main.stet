@@ -1,9 +1,10 @@
 // Two Cooks and One Grill: reads the player's commands, a line at a time, and prints the game.
 import cli
 import io
+import ./bookings { Objection }
 import ./command { Command }
 import ./game { Game }
-import ./kitchen { Kitchen }
+import ./kitchen { Kitchen, Refusal }
 import ./orders
 import ./story
 
@@ -24,6 +25,8 @@ fn obey(edit game: Game, typed: Command) {
   match typed {
     :act(action) => print_lines(game.play(action))
     :stand_by => print_lines(game.stand_by())
+    :book(id, patch, finish) => print_lines(game.book(id, patch, finish))
+    :drop(id) => print_lines(game.drop(id))
     :look => {}
     :help => return Console.print(help)
     :quit => return
@@ -49,7 +52,12 @@ fn run(seed: Int) {
     }
 
     if typed == :quit { break }
-    obey(edit game, typed) catch refusal { Console.print(story.explain(refusal)) }
+    obey(edit game, typed) catch refused {
+      Console.print(match refused {
+        Refusal(refusal) => story.explain(refusal)
+        Objection(objection) => story.explain_objection(objection)
+      })
+    }
   }
 
   if not game.kitchen.is_over() {

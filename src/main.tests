@@ -166,6 +166,77 @@ test "a plain wait ends after Remy moves off a patch" with scenarios {
   })
 }
 
+// What the game says of the player's part, after the help: each > line after its second, the
+// player's own events, and the replies that aren't boards.
+fn told(commands: Str, seed: Int) -> List<Text> {
+  var shown = List<Text>(), second = ""
+  replies = played(commands.replace(", ", "\n"), seed).cut_text("--seed").1 else panic("it's there")
+  for line in replies.trim_suffix(farewell).lines()[1..] {
+    match line.words().list() {
+      ["==", "Second", at, ..] => second = at
+      [">", ..] => shown.push("{second} {line.trim()}")
+      [] | ["GRILL" | "OPEN" | "A" | "B" | "C" | "D" | "E" | "Your", ..] => {}
+      _ if line.starts_with(" ") or (line.starts_with("[") and not line.contains("] You")) => {}
+      else => shown.push(line)
+    }
+  }
+
+  shown
+}
+
+test "dropping a booking loses another that counted on its patch" with scenarios {
+  with_tool(() => {
+    expect told("book 3 a, book 12 e a, drop 3, drop 12", seed: 0) == [
+      "[  0] You claim #3 and lay it on A.",
+      "6 > booked: turn at 11, rest at 24",
+      "[  6] You claim #12 and lay it on E.",
+      "12 > booked: turn NOW, rest at 24",
+      "12 > booked: move to A at 28, turn at 31, rest at 38",
+      "[ 12] Your booking for #12 no longer fits.",
+      "12 > turn NOW, or by 13",
+      "12 > turn at 31-36; needs 6s more on hot",
+      "#12 isn't booked.",
+    ]
+  })
+}
+
+test "after missed steps, the booking with the larger tip is kept" with scenarios {
+  with_tool(() => {
+    expect told("book 12 b, book 7 c, wait 4", seed: 17) == [
+      "[  0] You claim #12 and lay it on B.",
+      "6 > booked: turn at 10, rest at 25",
+      "[  6] You claim #7 and lay it on C.",
+      "12 > booked: turn NOW, rest at 25",
+      "12 > booked: turn at 15, rest at 29",
+      "[ 16] Your booking for #7 no longer fits.",
+      "16 > booked: turn NOW, rest at 27",
+      "16 > turn NOW, or by 18",
+    ]
+  })
+}
+
+test "or with level tips, the lower number, which is told after the other events" with scenarios {
+  with_tool(() => {
+    expect told("book 1 b, book 7 c, wait 6", seed: 73) == [
+      "[  0] You claim #1 and lay it on B.",
+      "6 > booked: turn at 13, rest at 30",
+      "[  6] You claim #7 and lay it on C.",
+      "12 > booked: turn at 13, rest at 30",
+      "12 > booked: turn at 15, rest at 21",
+      "[ 18] Your booking for #7 no longer fits.",
+      "18 > booked: turn NOW, rest at 31",
+      "18 > turn NOW",
+    ]
+    expect played("book 1 b\nbook 7 c\nwait 6\n", seed: 73).contains("$19.\n[ 18] Your booking")
+  })
+}
+
+test "a booked steak that's binned just stops being booked" with scenarios {
+  with_tool(() => {
+    expect told("book 1 b, wait 39, drop 1", seed: 73)[2..] == ["#1 isn't booked."]
+  })
+}
+
 test "it answers each line before the next is typed" with scenarios {
   with_tool(() => {
     process = start_command("--seed 1")

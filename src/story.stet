@@ -1,5 +1,6 @@
 // Says in words what has happened in the kitchen.
 import ./board { dollars, name_of, ticket }
+import ./bookings { Objection }
 import ./cues
 import ./grill { Steak }
 import ./kitchen { Action, Cook, Kitchen, Refusal, order_ids }
@@ -24,8 +25,14 @@ pub fn tell(before: Kitchen, action: Action, after: Kitchen) -> List<Text> {
     }
   }
 
-  events.sorted_by(event => event.0).map(((at, text)) => "[{"{at}".pad_start(3)}] {text}")
+  events.sorted_by(event => event.0).map(((at, text)) => stamped(at, text))
 }
+
+pub fn lost_booking(id: OrderId, now: Int) -> Text {
+  stamped(now, "Your booking for {ticket(id)} no longer fits.")
+}
+
+fn stamped(at: Int, text: Str) -> Text { "[{"{at}".pad_start(3)}] {text}" }
 
 fn verb(cook: Cook, stem: Str) -> Text {
   if cook == :player { "{stem}" } else { "{stem}s" }
@@ -83,6 +90,13 @@ pub fn explain(refusal: Refusal) -> Text {
     :not_open(id) => "{ticket(id)} isn't an open order."
     :not_yours(id) => "You don't have {ticket(id)} on the grill."
     :patch_taken(patch) => "There's already a steak on {patch.letter}."
+  }
+}
+
+pub fn explain_objection(objection: Objection) -> Text {
+  match objection {
+    :no_fit(id) => "{ticket(id)} doesn't fit that way."
+    :not_booked(id) => "{ticket(id)} isn't booked."
   }
 }
 
