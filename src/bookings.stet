@@ -35,6 +35,11 @@ pub fn fit(kitchen: Kitchen, bookings: [Booking]) -> Bool {
   find(choices_for(kitchen, bookings)) is not none
 }
 
+// The patches on which the player's steak could be booked to finish.
+pub fn finishes_for(kitchen: Kitchen, bookings: [Booking], id: OrderId) -> List<Patch> {
+  Patch.all.filter(finish => fit(kitchen, with_booking(bookings, Booking { id, finish })))
+}
+
 // Of the schedules that work, the one that's soonest for the lowest-numbered steak, and so on.
 pub fn timetable_for(kitchen: Kitchen, bookings: [Booking]) -> Timetable? {
   soonest(choices_for(kitchen, bookings))

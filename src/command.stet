@@ -7,6 +7,7 @@ pub type Command =
   | act(Action)
   | stand_by
   | book(OrderId, Patch, Patch?)
+  | fit(OrderId)
   | drop(OrderId)
   | look
   | help
@@ -19,6 +20,7 @@ pub table Mistake | message: Text {
   turn_usage      | "Name one order, as in: turn 3"
   rest_usage      | "Name one order, as in: rest 3"
   book_usage      | "Name an order and one or two patches, as in: book 3 a d"
+  fit_usage       | "Name one order, as in: fit 3"
   drop_usage      | "Name one order, as in: drop 3"
   bad_order       | "The orders are numbered 1 to {order_count}."
   bad_patch       | "The patches are A, B, C, D and E."
@@ -46,6 +48,8 @@ pub fn parse(line: Str) -> Command {
     ("book" | "b", [id, patch, finish]) =>
       :book(parse_order(id), parse_patch(patch), parse_patch(finish))
     ("book" | "b", _) => fail Mistake.book_usage
+    ("fit" | "f", [id]) => :fit(parse_order(id))
+    ("fit" | "f", _) => fail Mistake.fit_usage
     ("drop" | "d", [id]) => :drop(parse_order(id))
     ("drop" | "d", _) => fail Mistake.drop_usage
     ("look" | "l", []) => :look

@@ -4,7 +4,7 @@ import ./bookings { Booking, Objection, bookings_after, bookings_in, with_bookin
 import ./computer { Computer }
 import ./cues
 import ./grill { Patch }
-import ./kitchen { Action, Kitchen, is_next, seconds_for }
+import ./kitchen { Action, Kitchen, Refusal, is_next, seconds_for }
 import ./orders { OrderId }
 import ./outlook
 import ./story
@@ -118,6 +118,23 @@ pub fn Game.book(edit self, id: OrderId, patch: Patch, finish: Patch?) -> List<T
 
   if not bookings.fit(after_claim(@kitchen, id, patch), wanted) { fail Objection.no_fit(id) }
   @play(:start(id, patch), booking)
+}
+
+// Lists the ways in which `book` would accept the order.
+pub fn Game.fit(self, id: OrderId) -> List<Text> {
+  booked = bookings_in(@timetable)
+  if @kitchen.steak_of(:player, id) is some(on) {
+    return story.ways_to_book(id, [(on.patch, bookings.finishes_for(@kitchen, booked, id))])
+  }
+
+  if @kitchen.statuses[id] != :open { fail Refusal.not_open(id) }
+  var ways = List<(Patch, List<Patch>)>()
+  for start in Patch.all {
+    if not @kitchen.is_free(start) { continue }
+    ways.push((start, bookings.finishes_for(after_claim(@kitchen, id, start), booked, id)))
+  }
+
+  story.ways_to_book(id, ways)
 }
 
 // The kitchen just after the player's claim, before the computer has replied.

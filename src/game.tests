@@ -256,3 +256,48 @@ test "the board shows Remy's move unless the player's steak would still be there
     _ = game.play(get_in_the_way(game, edit rng))
   }
 }
+
+// A player who books orders at random, and now and then drops one or acts by hand.
+fn dabble(edit game: Game, edit rng: random.Rng) {
+  id = rng.below(12)
+  patch = Patch.all[rng.below(5)]
+  finish = Patch.all[rng.below(5)]
+  match rng.below(30) {
+    0 => _ = game.play(meddle(game.kitchen, edit rng))
+    1 | 2 => _ = game.play(:wait(1))
+    3 => _ = game.drop(id) catch _ { return }
+    4..=14 => _ = game.book(id, patch, none) catch _ { return }
+    else => _ = game.book(id, patch, finish) catch _ { return }
+  }
+}
+
+fn accepts(take game: Game, id: OrderId, patch: Patch, finish: Patch?) -> Bool {
+  _ = game.book(id, patch, finish) catch _ { return false }
+  true
+}
+
+test "fit lists just what book would accept" (seed: Int) {
+  var game = Game.new(Kitchen.new(deal(seed))), rng = random.new(seed)
+  while game.kitchen.now() < (seed & 31) { dabble(edit game, edit rng) }
+  id = rng.below(12)
+  mine = game.kitchen.steak_of(:player, id)
+  if mine is none and game.kitchen.statuses[id] != :open {
+    expect game.fit(id) fails :not_open(_)
+    return
+  }
+
+  ways = Patch.all.map(start => {
+    (
+      start,
+      Patch.all.filter(finish => {
+        if mine?.patch == start {
+          accepts(game, id, finish, none)
+        } else {
+          accepts(game, id, start, finish)
+        }
+      }),
+    )
+  })
+
+  expect game.fit(id) == story.ways_to_book(id, ways)
+}

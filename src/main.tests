@@ -237,6 +237,19 @@ test "a booked steak that's binned just stops being booked" with scenarios {
   })
 }
 
+test "fit lists the starts and finishes for an order, and prints no board" with scenarios {
+  with_tool(() => {
+    expect played("fit 12\n", seed: 6) == played("", seed: 6).trim_suffix(farewell) + """
+      #12: start on A, finish on A/B/C/D/E
+      #12: start on B, finish on A
+      #12: start on C, finish on A
+      #12: start on D, finish on A
+      #12: start on E, finish on A
+      {farewell}
+      """
+  })
+}
+
 test "it answers each line before the next is typed" with scenarios {
   with_tool(() => {
     process = start_command("--seed 1")

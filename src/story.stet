@@ -2,7 +2,7 @@
 import ./board { dollars, name_of, ticket }
 import ./bookings { Objection }
 import ./cues
-import ./grill { Steak }
+import ./grill { Patch, Steak }
 import ./kitchen { Action, Cook, Kitchen, Refusal, order_ids }
 import ./orders { Order, OrderId, fine }
 
@@ -82,6 +82,16 @@ fn review(order: Order, steak: Steak) -> Text {
   tip = dollars(order.earnings(steak))
   if flaws.is_empty() { return "perfect! Tip: {tip}." }
   "{flaws.join(", ")}. Tip: {tip} of {dollars(order.tip)}."
+}
+
+// Takes each patch that the order could start on, with those that it could then finish on.
+pub fn ways_to_book(id: OrderId, ways: [(Patch, List<Patch>)]) -> List<Text> {
+  lines = ways.filter(way => not way.1.is_empty()).map(((start, finishes)) => {
+    letters = finishes.map(patch => patch.letter).join("/")
+    "{ticket(id)}: start on {start.letter}, finish on {letters}"
+  })
+
+  if lines.is_empty() { ["{ticket(id)} doesn't fit."] } else { lines }
 }
 
 pub fn explain(refusal: Refusal) -> Text {
