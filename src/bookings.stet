@@ -30,6 +30,11 @@ pub fn bookings_after(bookings: [Booking], action: Action, kitchen: Kitchen) -> 
   })
 }
 
+// The booked step that's to be taken in this second.
+pub fn step_at(timetable: Timetable, second: Int) -> Action? {
+  timetable.flat_map(timing => timing.steps()).first_where(step => step.at == second)?.action
+}
+
 // Whether any schedule works for the bookings.
 pub fn fit(kitchen: Kitchen, bookings: [Booking]) -> Bool {
   find(choices_for(kitchen, bookings)) is not none

@@ -184,13 +184,15 @@ pub fn depends_on(kitchen: Kitchen, cook: Cook, patch: Patch) -> Bool {
   not has_spare and not steaks_needing(kitchen, cook, patch).is_empty()
 }
 
-// Whether the cook should be turning, moving or resting one of their steaks in this second.
-pub fn is_needed(kitchen: Kitchen, cook: Cook) -> Bool {
-  Patch.all.any(
-    patch => kitchen.is_free(patch) and not steaks_needing(kitchen, cook, patch).is_empty()
-  )
+// Whether the cook should be turning, moving or resting one of their steaks in this second. Those
+// that are `booked` go by their schedule, and not by cues.
+pub fn is_needed(kitchen: Kitchen, cook: Cook, booked: [OrderId] = []) -> Bool {
+  Patch.all.any(patch => {
+    kitchen.is_free(patch) and steaks_needing(kitchen, cook, patch).any(id => not booked.has(id))
+  })
     or order_ids.any(id => {
-      kitchen.steak_of(cook, id) is some(on)
+      not booked.has(id)
+        and kitchen.steak_of(cook, id) is some(on)
         and (is_calling(kitchen.orders[id], on, kitchen.now()) or is_last_chance(kitchen, id, on))
     })
 }

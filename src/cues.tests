@@ -31,6 +31,11 @@ test "a cook isn't called for a patch that's taken" {
   expect is_needed(kitchen, :player) and not is_needed(after(kitchen, [:start(1, :a)]), :player)
 }
 
+test "nor for a steak that's booked" {
+  kitchen = after(kitchen_with([Order { ..medium, wish: :seared }, medium]), [:start(0, :b)])
+  expect not is_needed(kitchen, :player, [0]) and is_needed(kitchen, :player, [1])
+}
+
 test "following the cues, at either end of each window, earns the full tip" {
   order = Order { grade: each(Grade.all), due: 100, tip: 10 }
   patch = each(Patch.all)

@@ -150,7 +150,8 @@ pub fn Game.drop(edit self, id: OrderId) -> List<Text> {
   replan(edit @timetable, @kitchen, wanted)
 }
 
-// Waits a second at a time, until one of the player's steaks needs them or a patch comes free.
+// Waits a second at a time, until one of the player's steaks needs them, a booking is lost or a
+// patch comes free.
 pub fn Game.stand_by(edit self) -> List<Text> {
   claim fails == (old @kitchen).is_over()
   claim never panics
@@ -173,11 +174,19 @@ pub fn Game.stand_by(edit self) -> List<Text> {
     decreases max(1001 - @kitchen.now(), 0)
 
     taken = Patch.all.filter(patch => not @kitchen.is_free(patch))
+    had_booked = @timetable.size
     events.append(@play(:wait(1)))
     has_freed = taken.any(patch => @kitchen.is_free(patch))
-    if has_freed or @kitchen.is_over() or cues.is_needed(@kitchen, :player) { return events }
+    has_lost = @timetable.size < had_booked
+    if has_freed or has_lost or @kitchen.is_over() or @is_player_needed() { return events }
   }
 }
+
+fn Game.is_player_needed(self) -> Bool {
+  @due_step() is not none or cues.is_needed(@kitchen, :player, @timetable.map(timing => timing.id))
+}
+
+fn Game.due_step(self) -> Action? { bookings.step_at(@timetable, @kitchen.now()) }
 
 fn act_and_tell(edit kitchen: Kitchen, action: Action) -> List<Text> {
   claim fails == ((old kitchen).refusal(action) is not none)

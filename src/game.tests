@@ -51,6 +51,14 @@ test "it ends when a steak that was never turned reaches its grade" {
   expect game.kitchen.now() == 25
 }
 
+test "it ends for a booked steak's step, and not for its cue" {
+  // Left to its cues, this steak would be turned at 12.
+  var game = Game.new(kitchen_with([medium]))
+  _ = game.book(0, :b, none)
+  _ = game.stand_by()
+  expect game.kitchen.now() == 10 and says_now(game, "turn")
+}
+
 test "it tells of all that happened meanwhile" {
   var game = Game.new(kitchen_with([medium, medium]))
   _ = game.play(:start(0, :d))
@@ -300,4 +308,30 @@ test "fit lists just what book would accept" (seed: Int) {
   })
 
   expect game.fit(id) == story.ways_to_book(id, ways)
+}
+
+// Why a plain wait that was at `before` a second ago should end now, going by the board.
+fn should_wake(before: Game, events: [Text], game: Game) -> Bool {
+  has_freed =
+    Patch.all.any(patch => game.kitchen.is_free(patch) and not before.kitchen.is_free(patch))
+  has_freed or says_now(game) or events.any(line => line.ends_with("no longer fits."))
+}
+
+test "with every steak booked, a plain wait ends just for NOW, a lost booking or a free patch" (
+  seed: Int,
+) {
+  var game = Game.new(Kitchen.new(deal(seed))), rng = random.new(seed)
+  while game.kitchen.now() < 60 and not game.kitchen.is_over() {
+    dabble(edit game, edit rng)
+    mine = order_ids.count(id => game.kitchen.steak_of(:player, id) is not none)
+    if mine == 0 or mine > game.timetable.size or rng.below(8) > 0 { continue }
+
+    var watched = copy game
+    _ = game.stand_by()
+    while watched.kitchen.now() < game.kitchen.now() {
+      before = copy watched
+      events = watched.play(:wait(1))
+      expect should_wake(before, events, watched) == (watched.kitchen.now() == game.kitchen.now())
+    }
+  }
 }

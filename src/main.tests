@@ -250,6 +250,25 @@ test "fit lists the starts and finishes for an order, and prints no board" with 
   })
 }
 
+test "a booking follows what's done by hand, and a plain wait ends at its step" with scenarios {
+  commands = "claim 12 a, book 12 c, book 12 d, move 12 b, turn 12, wait, rest 12, drop 12"
+  with_tool(() => {
+    expect told(commands, seed: 6) == [
+      "[  0] You claim #12 and lay it on A.",
+      "6 > turn at 12-13",
+      "6 > booked: move to C NOW, turn at 12, rest at 32",
+      "#12 doesn't fit that way.",
+      "[  6] You move #12 to B.",
+      "9 > booked: turn at 12, rest at 32",
+      "[  9] You turn #12.",
+      "11 > booked: turn at 24, rest at 32",
+      "24 > booked: turn NOW, rest at 32",
+      "[ 24] You rest #12 at 54: so underdone that it's sent back. Fine: $5.",
+      "#12 isn't booked.",
+    ]
+  })
+}
+
 test "it answers each line before the next is typed" with scenarios {
   with_tool(() => {
     process = start_command("--seed 1")
