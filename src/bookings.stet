@@ -9,7 +9,7 @@ import ./timings { timings_for }
 // kept in number order.
 pub data Booking { id: OrderId, finish: Patch }
 
-pub type Objection = no_fit(OrderId) | not_booked(OrderId)
+pub type Objection = no_fit(OrderId) | not_booked(OrderId) | nothing_booked
 
 pub fn bookings_in(timetable: Timetable) -> List<Booking> {
   timetable.map(timing => Booking { id: timing.id, finish: timing.finish })

@@ -9,6 +9,7 @@ pub type Command =
   | book(OrderId, Patch, Patch?)
   | fit(OrderId)
   | drop(OrderId)
+  | go
   | look
   | help
   | quit
@@ -52,6 +53,7 @@ pub fn parse(line: Str) -> Command {
     ("fit" | "f", _) => fail Mistake.fit_usage
     ("drop" | "d", [id]) => :drop(parse_order(id))
     ("drop" | "d", _) => fail Mistake.drop_usage
+    ("go" | "g", []) => :go
     ("look" | "l", []) => :look
     ("help" | "h" | "?", _) => :help
     ("quit" | "q", []) => :quit

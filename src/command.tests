@@ -11,11 +11,12 @@ expect parse(each("book 3 a", "B #3 A")) == :book(2, :a, none)
 expect parse(each("book 3 a d", "b 3 a d")) == :book(2, :a, :d)
 expect parse(each("fit 3", "f 3")) == :fit(2)
 expect parse(each("drop 3", "d 3")) == :drop(2)
+expect parse(each("go", "g")) == :go
 expect parse(each("look", "l", "", "  ")) == :look
 expect parse(each("help", "h", "?", "help me")) == :help
 expect parse(each("quit", "q")) == :quit
 
-expect parse(each("flip 3", "quit now", "é")) fails :unknown
+expect parse(each("flip 3", "quit now", "go 2", "é")) fails :unknown
 expect parse(each("claim", "claim 3", "claim 3 a b")) fails :claim_usage
 expect parse("move 3") fails :move_usage
 expect parse("turn") fails :turn_usage

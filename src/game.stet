@@ -182,6 +182,15 @@ pub fn Game.stand_by(edit self) -> List<Text> {
   }
 }
 
+// Takes the booked step that's due, after a plain wait if none is yet. The wait may end sooner.
+pub fn Game.go(edit self) -> List<Text> {
+  if @timetable.is_empty() { fail Objection.nothing_booked }
+  var events = List<Text>()
+  if @due_step() is none { events = @stand_by() }
+  if @due_step() is some(step) { events.append(@play(step)) }
+  events
+}
+
 fn Game.is_player_needed(self) -> Bool {
   @due_step() is not none or cues.is_needed(@kitchen, :player, @timetable.map(timing => timing.id))
 }

@@ -12,6 +12,7 @@ Whoever is earlier on the clock acts next, and you win ties.
   book 3 a d 6s  claim order 3 for A, and have its steps planned to finish on D
   book 3 d       have steps planned for your steak 3, and drop 3 to cancel them
   fit 3          list the patches on which order 3 can be booked
+  go             wait for your next booked step, and do it
   look, help and quit are free. First letters will do: c 3 b
 
 The side that's down gains 3 doneness a second on hot, 2 on warm and 1 on cool.

@@ -28,6 +28,7 @@ fn obey(edit game: Game, typed: Command) {
     :book(id, patch, finish) => print_lines(game.book(id, patch, finish))
     :fit(id) => return print_lines(game.fit(id))
     :drop(id) => print_lines(game.drop(id))
+    :go => print_lines(game.go())
     :look => {}
     :help => return Console.print(help)
     :quit => return

@@ -269,6 +269,103 @@ test "a booking follows what's done by hand, and a plain wait ends at its step" 
   })
 }
 
+test "go takes each booked step, and stops short when a patch comes free" with scenarios {
+  with_tool(() => {
+    expect told("book 12 a b, go, go, go, go, go", seed: 6) == [
+      "[  0] You claim #12 and lay it on A.",
+      "6 > booked: move to B NOW, turn at 12, rest at 32",
+      "[  6] You move #12 to B.",
+      "9 > booked: turn at 12, rest at 32",
+      "[ 12] You turn #12.",
+      "14 > booked: rest at 32",
+      "24 > booked: rest at 32",
+      "[ 32] You rest #12 at 70: perfect! Tip: $21.",
+      "Nothing is booked.",
+    ]
+  })
+}
+
+test "a second booking has to fit around the first, and may delay its steps" with scenarios {
+  with_tool(() => {
+    expect told("book 12 a, fit 6, book 6 b, book 9 b, go, wait, go, go, go", seed: 6) == [
+      "[  0] You claim #12 and lay it on A.",
+      "6 > booked: turn at 11, rest at 24",
+      "#6: start on E, finish on A",
+      "#6 doesn't fit that way.",
+      "[  6] You claim #9 and lay it on B.",
+      "12 > booked: turn NOW, rest at 24",
+      "12 > booked: turn at 15, rest at 28",
+      "[ 12] You turn #12.",
+      "14 > booked: rest at 24",
+      "14 > booked: turn at 15, rest at 28",
+      "15 > booked: rest at 24",
+      "15 > booked: turn NOW, rest at 28",
+      "[ 15] You turn #9.",
+      "17 > booked: rest at 24",
+      "17 > booked: rest at 28",
+      "[ 24] You rest #12 at 72: perfect! Tip: $21.",
+      "28 > booked: rest NOW",
+      "[ 28] You rest #9 at 44: perfect! Tip: $13.",
+    ]
+  })
+}
+
+test "a booking is lost when Remy takes its patch, and can be made again" with scenarios {
+  with_tool(() => {
+    expect told("book 5 d a, go, go, fit 5, book 5 a, book 5 b, go", seed: 11) == [
+      "[  0] You claim #5 and lay it on D.",
+      "6 > booked: turn at 31, move to A at 50, rest at 57",
+      "11 > booked: move to A at 15, turn at 21, rest at 34",
+      "[ 15] Your booking for #5 no longer fits.",
+      "15 > turn at 30-40",
+      "#5: start on D, finish on B/C/D/E",
+      "#5 doesn't fit that way.",
+      "15 > booked: move to B NOW, turn at 23, rest at 43",
+      "[ 15] You move #5 to B.",
+      "18 > booked: turn at 23, rest at 43",
+    ]
+  })
+}
+
+test "the replies to bookings that are refused, and to first letters" with scenarios {
+  commands = "book 2 a, fit 3, book 3 c, book 4 b, fit 4, book 5 a, book 2 b c, book 3, "
+    + "book 3 b c d, book 13 a, book 3 b f, fit, drop 2 3, go 2, B #2 A, f 2, g, d 2, g"
+  with_tool(() => {
+    expect told(commands, seed: 4) == [
+      "[  0] You claim #2 and lay it on A.",
+      "6 > booked: turn NOW, rest at 14",
+      "#3 doesn't fit.",
+      "#3 doesn't fit that way.",
+      "#4 isn't an open order.",
+      "#4 isn't an open order.",
+      "There's already a steak on A.",
+      "#2 isn't an open order.",
+      "Name an order and one or two patches, as in: book 3 a d",
+      "Name an order and one or two patches, as in: book 3 a d",
+      "The orders are numbered 1 to 12.",
+      "The patches are A, B, C, D and E.",
+      "Name one order, as in: fit 3",
+      "Name one order, as in: drop 3",
+      "I don't know that command. Type help for the list.",
+      "6 > booked: turn NOW, rest at 14",
+      "#2: start on A, finish on A/B/C/E",
+      "[  6] You turn #2.",
+      "8 > booked: rest at 14",
+      "8 > rest at 14-15",
+      "Nothing is booked.",
+    ]
+  })
+}
+
+test "the help has the commands for bookings" {
+  expect help.lines()[11..15] == [
+    "  book 3 a d 6s  claim order 3 for A, and have its steps planned to finish on D",
+    "  book 3 d       have steps planned for your steak 3, and drop 3 to cancel them",
+    "  fit 3          list the patches on which order 3 can be booked",
+    "  go             wait for your next booked step, and do it",
+  ]
+}
+
 test "it answers each line before the next is typed" with scenarios {
   with_tool(() => {
     process = start_command("--seed 1")

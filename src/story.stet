@@ -107,6 +107,7 @@ pub fn explain_objection(objection: Objection) -> Text {
   match objection {
     :no_fit(id) => "{ticket(id)} doesn't fit that way."
     :not_booked(id) => "{ticket(id)} isn't booked."
+    :nothing_booked => "Nothing is booked."
   }
 }
 
