@@ -1,4 +1,5 @@
 import random
+import ./command
 import ./fixtures { after, kitchen_with, meddle, medium }
 import ./kitchen { order_ids }
 import ./orders { Grade, Order, OrderId, deal }
@@ -333,5 +334,69 @@ test "with every steak booked, a plain wait ends just for NOW, a lost booking or
       events = watched.play(:wait(1))
       expect should_wake(before, events, watched) == (watched.kitchen.now() == game.kitchen.now())
     }
+  }
+}
+
+// Whether Remy has laid or moved a steak on a patch that the timetable was to move one to.
+fn has_taken(events: [Text], timetable: Timetable) -> Bool {
+  timetable.filter(timing => timing.move_at is not none).any(timing => {
+    events.any(line => line.contains("] Remy ") and line.ends_with(" {timing.finish.letter}."))
+  })
+}
+
+test "typing only go earns every booked tip, unless Remy takes a patch that's to be moved to" (
+  seed: Int,
+) {
+  var game = Game.new(Kitchen.new(deal(seed))), rng = random.new(seed)
+  while game.kitchen.now() < 12 + (seed & 31) { dabble(edit game, edit rng) }
+  ids = game.timetable.map(timing => timing.id)
+  while not game.timetable.is_empty() {
+    planned = copy game.timetable
+    events = game.go()
+    expect game.view().all(line => line.size <= 80)
+    if game.timetable.size < planned.size and has_taken(events, planned) { return }
+  }
+
+  for id in ids {
+    expect game.kitchen.earned(:player, id) == game.kitchen.orders[id].tip
+  }
+}
+
+// Reads the player's action off a line such as "[ 15] You move #2 to B.", with its second.
+fn own_deed_in(event: Str) -> (Int, Action)? {
+  words = event[6..].trim_suffix(".").words().list()
+  ["You", verb, ticket, ..] = words else return none
+  patch = if verb is "claim" | "move" { words[words.size - 1] } else { "" }
+  :act(action) = (command.parse("{verb} {ticket} {patch}") catch _ { return none }) else return none
+  (try event[1..4].trim().to_int(), action)
+}
+
+test "an evening of bookings goes just as it does when the same things are typed by hand" (
+  seed: Int,
+) {
+  var game = Game.new(Kitchen.new(deal(seed))), rng = random.new(seed)
+  var by_hand = copy game, told = List<Text>(), told_by_hand = List<Text>()
+  while not game.kitchen.is_over() {
+    id = rng.below(12)
+    patch = Patch.all[rng.below(5)]
+    events = match rng.below(12) {
+      0 => game.stand_by()
+      1 => game.drop(id)
+      2 | 3 => game.go()
+      4..=7 => game.book(id, patch, none)
+      else => game.book(id, patch, Patch.all[rng.below(5)])
+    } catch _ {
+      []
+    }
+
+    told.append(events.filter(line => not line.ends_with("no longer fits.")))
+    deeds = events.filter_map(event => own_deed_in(event))
+    while by_hand.kitchen.clock(:player) < game.kitchen.clock(:player) {
+      deed = deeds.first_where(((at, _)) => at == by_hand.kitchen.now())
+      told_by_hand.append(by_hand.play(deed?.1 else :wait(1)))
+    }
+
+    expect told == told_by_hand
+    expect game.kitchen == by_hand.kitchen and game.computer == by_hand.computer
   }
 }
