@@ -45,11 +45,39 @@ pub fn Needs.clashes(self, other: Needs) -> Bool {
 
 // What's needed whichever of the two is chosen. Two spans with a gap between them share one that
 // runs backward. That isn't empty, since whatever covers the whole gap still meets them both.
-pub fn Needs.shared(self, other: Needs) -> Needs {
+fn Needs.shared(self, other: Needs) -> Needs {
+  claim every third: Needs {
+    if third.clashes(result) { third.clashes(self) and third.clashes(other) }
+  }
+
   var both = self
   for at in 0..3 { both.hands[at] = @hands[at].shared(other.hands[at]) }
   for at in 0..5 { both.patches[at] = @patches[at].shared(other.patches[at]) }
   both
+}
+
+// What's needed whichever of the timings is chosen.
+pub fn needs_of_all(timings: [Timing]) -> Needs {
+  proved require timings.size > 0
+
+  claim every other: Needs {
+    if other.clashes(result) {
+      every timing in timings { other.clashes(needs_of(timing)) }
+    }
+  }
+
+  var certain = needs_of(timings[0])
+  for done, timing in timings {
+    invariant every other: Needs {
+      if other.clashes(certain) {
+        every seen in timings[..done] { other.clashes(needs_of(seen)) }
+      }
+    }
+
+    certain = certain.shared(needs_of(timing))
+  }
+
+  certain
 }
 
 pub fn clash(a: Timing, b: Timing) -> Bool { needs_of(a).clashes(needs_of(b)) }
