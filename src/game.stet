@@ -1,14 +1,18 @@
 // One evening against the computer, seen from the player's turns.
 import ./board
-import ./bookings { Booking, Objection, bookings_after, bookings_in, with_booking }
+import ./bookings {
+  Booking, Objection, bookings_after, bookings_in, can_work, is_for, is_in_number_order,
+  with_booking,
+}
 import ./computer { Computer }
 import ./cues
 import ./grill { Patch }
 import ./kitchen { Action, Kitchen, Refusal, is_next, seconds_for }
 import ./orders { OrderId }
-import ./outlook
+import ./outlook { outlook_of }
 import ./story
 import ./timetable { Timetable }
+import ./workable { works }
 
 pub type Game {
   pub readonly kitchen: Kitchen,
@@ -17,6 +21,9 @@ pub type Game {
 }
   // The player is only ever asked on their own turn.
   claim @kitchen.is_over() or @kitchen.next_cook() == :player
+  // The schedule on the board always works.
+  claim works(outlook_of(@kitchen, :player), @timetable)
+  claim is_in_number_order(bookings_in(@timetable))
 
 pub fn Game.new(take kitchen: Kitchen) -> Game {
   require kitchen.next_cook() == :player
@@ -99,6 +106,14 @@ pub fn Game.play(edit self, action: Action, booking: Booking? = none) -> List<Te
 
 // Works out the schedule afresh, and tells of each booking that no longer fits.
 fn replan(edit timetable: Timetable, kitchen: Kitchen, wanted: [Booking]) -> List<Text> {
+  proved require is_in_number_order(wanted)
+
+  claim works(outlook_of(kitchen, :player), timetable)
+    and is_in_number_order(bookings_in(timetable))
+
+  // No booking is lost, or said to be, while a schedule works for them all.
+  claim if can_work(kitchen, wanted) { is_for(wanted, timetable) and result.is_empty() }
+
   timetable = bookings.best_timetable(kitchen, wanted)
   lost = wanted.filter(booking => not is_booked(timetable, booking.id))
   lost.map(booking => story.lost_booking(booking.id, kitchen.now()))
@@ -109,6 +124,22 @@ fn is_booked(timetable: Timetable, id: OrderId) -> Bool { timetable.any(timing =
 // Claims an order for the patch and books it. With no `finish`, it's to finish on that patch, and
 // may be a steak that the player already has.
 pub fn Game.book(edit self, id: OrderId, patch: Patch, finish: Patch?) -> List<Text> {
+  spec before = old @kitchen
+  spec is_mine = finish is none and before.steak_of(:player, id) is not none
+  spec asked = with_booking(bookings_in(old @timetable), Booking { id, finish: finish else patch })
+
+  // It's refused just when a claim would be, or when no schedule works, and that costs nothing.
+  claim if is_mine {
+    succeeds == can_work(before, asked)
+  } else if after_claim(before, id, patch) returns claimed {
+    succeeds == can_work(claimed, asked)
+  } else {
+    fails Refusal
+  }
+
+  claim if fails { self == old self }
+  claim if is_mine { @kitchen == before and @computer == old @computer }
+
   booking = Booking { id, finish: finish else patch }
   wanted = with_booking(bookings_in(@timetable), booking)
   if finish is none and @kitchen.steak_of(:player, id) is not none {
@@ -145,6 +176,9 @@ fn after_claim(take kitchen: Kitchen, id: OrderId, patch: Patch) -> Kitchen {
 
 // Ends a booking. Its steak then holds its patch, which other bookings may have counted on.
 pub fn Game.drop(edit self, id: OrderId) -> List<Text> {
+  claim @kitchen == old @kitchen and @computer == old @computer
+  claim if fails { self == old self }
+
   if not is_booked(@timetable, id) { fail Objection.not_booked(id) }
   wanted = bookings_in(@timetable).filter(booking => booking.id != id)
   replan(edit @timetable, @kitchen, wanted)
@@ -184,6 +218,10 @@ pub fn Game.stand_by(edit self) -> List<Text> {
 
 // Takes the booked step that's due, after a plain wait if none is yet. The wait may end sooner.
 pub fn Game.go(edit self) -> List<Text> {
+  // No step of the schedule is ever refused.
+  claim fails == (old @timetable).is_empty()
+  claim if fails { self == old self }
+
   if @timetable.is_empty() { fail Objection.nothing_booked }
   var events = List<Text>()
   if @due_step() is none { events = @stand_by() }
@@ -195,7 +233,13 @@ fn Game.is_player_needed(self) -> Bool {
   @due_step() is not none or cues.is_needed(@kitchen, :player, @timetable.map(timing => timing.id))
 }
 
-fn Game.due_step(self) -> Action? { bookings.step_at(@timetable, @kitchen.now()) }
+fn Game.due_step(self) -> Action? {
+  claim if result is some(step) { @kitchen.refusal(step) is none }
+
+  step = try bookings.step_at(@timetable, @kitchen.now())
+  proof workable.a_due_step_is_allowed(@kitchen, @timetable, step)
+  step
+}
 
 fn act_and_tell(edit kitchen: Kitchen, action: Action) -> List<Text> {
   claim fails == ((old kitchen).refusal(action) is not none)

@@ -3,6 +3,7 @@ import ./grill { Patch }
 import ./kitchen { Action, seconds_for }
 import ./orders { Second }
 import ./timings { Timing }
+import ./workable { is_orderly, makes_way }
 
 // The seconds from one to another, including both. `from` may be the later: see `Needs.shared`.
 data Span { from: Int, to: Int }
@@ -81,3 +82,10 @@ pub fn needs_of_all(timings: [Timing]) -> Needs {
 }
 
 pub fn clash(a: Timing, b: Timing) -> Bool { needs_of(a).clashes(needs_of(b)) }
+
+// Two steaks' timings clash just when one of them doesn't make way for the other.
+pub proof fn a_clash_is_in_the_way(a: Timing, b: Timing) {
+  require is_orderly(a, 0), is_orderly(b, 0), a.start != b.start
+
+  claim clash(a, b) == not (makes_way(a, b) and makes_way(b, a))
+}

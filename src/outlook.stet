@@ -53,7 +53,7 @@ spec fn meat_of(steak: Steak) -> Meat {
   }
 }
 
-spec fn verdict(order: Order, meat: Meat) -> Slot {
+pub spec fn verdict(order: Order, meat: Meat) -> Slot {
   is_as_ordered = order.grade.low <= meat.down + meat.up < order.grade.low + 10
     and -10 <= meat.down - meat.up <= 10
     and (order.wish != :seared or meat.hot >= 6)

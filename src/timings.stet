@@ -1,8 +1,10 @@
 // The ways to time one booked steak's steps so that it earns its full tip.
-import ./grill { Patch, Steak }
+import ./grill { Heat, Patch, Steak }
 import ./kitchen { Action, Kitchen, seconds_for }
 import ./orders { OrderId, Second }
+import ./outlook { outlook_of }
 import ./schedule { Schedule, Step }
+import ./workable { doneness_gained, is_orderly, is_step, pays, seconds_on }
 
 // When a steak is moved from `start` to `finish`, turned and rested.
 pub data Timing {
@@ -15,6 +17,8 @@ pub data Timing {
 }
 
 pub fn Timing.steps(self) -> Schedule {
+  claim every step: Step { result.has(step) == is_step(self, step.at, step.action) }
+
   var steps = Schedule()
   if @move_at is some(at) { steps.push(Step { at, action: :move(@id, @finish) }) }
   if @turn_at is some(at) { steps.push(Step { at, action: :turn(@id) }) }
@@ -33,6 +37,14 @@ const turn_seconds = seconds_for(:turn(0))
 // Every timing that earns the full tip on the player's steak, if it may be moved to `finish` from
 // the second `free_from` on. The soonest is listed first.
 pub fn timings_for(kitchen: Kitchen, id: OrderId, finish: Patch, free_from: Int) -> List<Timing> {
+  claim every timing: Timing {
+    result.has(timing)
+      == (timing.id == id
+        and timing.finish == finish
+        and (timing.move_at else free_from) >= free_from
+        and pays(outlook_of(kitchen, :player), timing))
+  }
+
   on = kitchen.steak_of(:player, id) else return []
   order = kitchen.orders[id]
   ready = kitchen.clock(:player)
@@ -40,23 +52,77 @@ pub fn timings_for(kitchen: Kitchen, id: OrderId, finish: Patch, free_from: Int)
   if finish == on.patch {
     moves.push(none)
   } else {
-    for at in max(ready, free_from)..order.due { moves.push(at) }
+    for at in max(ready, free_from)..order.due {
+      invariant every move: Second? {
+        moves.has(move) == (move is some(second) and max(ready, free_from) <= second < at)
+      }
+
+      moves.push(at)
+    }
   }
 
+  spec outlook = outlook_of(kitchen, :player)
   var timings = List<Timing>()
-  for move_at in moves {
+  for done, move_at in moves {
+    invariant every timing: Timing {
+      timings.has(timing)
+        == (timing.id == id
+          and timing.finish == finish
+          and pays(outlook, timing)
+          and moves[..done].has(timing.move_at))
+    }
+
+    spec earlier = timings
     moved = if move_at is some(at) { at + move_seconds } else { ready }
     for rest_at in moved..order.due + 1 {
-      unturned = Timing { id, start: on.patch, finish, move_at, turn_at: none, rest_at }
-      steak = unturned.served(on.steak, kitchen.now())
-      if order.heat_flaws(steak) > 0 { continue }
-      if steak.is_even() { timings.push(unturned) }
-      for turn_at in ready..rest_at - turn_seconds + 1 {
-        if move_at is some(at) and at - turn_seconds < turn_at < moved { continue }
-        timing = Timing { ..unturned, turn_at }
-        if timing.served(on.steak, kitchen.now()).is_even() { timings.push(timing) }
+      invariant every timing: Timing {
+        timings.has(timing)
+          == (earlier.has(timing)
+            or (timing.id == id
+              and timing.finish == finish
+              and pays(outlook, timing)
+              and timing.move_at == move_at
+              and timing.rest_at < rest_at))
       }
+
+      unturned = Timing { id, start: on.patch, finish, move_at, turn_at: none, rest_at }
+      timings.append(with_each_turn(kitchen, unturned, on.steak))
     }
+  }
+
+  timings
+}
+
+// Each timing with this move and this rest that earns the full tip.
+fn with_each_turn(kitchen: Kitchen, unturned: Timing, steak: Steak) -> List<Timing> {
+  proved require kitchen.steak_of(:player, unturned.id) is some(on)
+    and on.patch == unturned.start
+    and on.steak == steak
+  proved require unturned.turn_at is none and is_orderly(unturned, kitchen.clock(:player))
+  proved require unturned.rest_at <= kitchen.orders[unturned.id].due
+
+  claim every timing: Timing {
+    result.has(timing)
+      == (Timing { ..timing, turn_at: none } == unturned
+        and pays(outlook_of(kitchen, :player), timing))
+  }
+
+  served = unturned.served(steak, kitchen.now())
+  if kitchen.orders[unturned.id].heat_flaws(served) > 0 { return [] }
+
+  var timings = List<Timing>()
+  if served.is_even() { timings.push(unturned) }
+  for turn_at in kitchen.clock(:player)..unturned.rest_at - turn_seconds + 1 {
+    invariant every timing: Timing {
+      timings.has(timing)
+        == (Timing { ..timing, turn_at: none } == unturned
+          and (timing.turn_at is none or (timing.turn_at else 0) < turn_at)
+          and pays(outlook_of(kitchen, :player), timing))
+    }
+
+    if unturned.move_at is some(at) and at - turn_seconds < turn_at < at + move_seconds { continue }
+    timing = Timing { ..unturned, turn_at }
+    if timing.served(steak, kitchen.now()).is_even() { timings.push(timing) }
   }
 
   timings
@@ -64,12 +130,24 @@ pub fn timings_for(kitchen: Kitchen, id: OrderId, finish: Patch, free_from: Int)
 
 // The steak, which is like this at `now`, as it will be when it's rested.
 fn Timing.served(self, steak: Steak, now: Int) -> Steak {
+  proved require steak.age() <= now <= (@turn_at else now) <= @rest_at
+
   turn_at = @turn_at else return @cooked(steak, now, @rest_at)
   @cooked(@cooked(steak, now, turn_at).turned(), turn_at, @rest_at)
 }
 
 // The steak after its down side has cooked from one second to another, on either patch.
 fn Timing.cooked(self, steak: Steak, from: Int, to: Int) -> Steak {
+  proved require steak.age() <= from <= to <= 1000
+
+  claim result.up == steak.up
+  claim result.down.doneness() == steak.down.doneness() + doneness_gained(self, from, to)
+  claim every heat: Heat {
+    result.seconds_at(heat) == steak.seconds_at(heat) + seconds_on(self, heat, from, to)
+  }
+
+  claim result.age() == steak.age() + to - from
+
   moved = (@move_at else to).clamp(from, to)
   steak.cooked(@start.heat, moved - from).cooked(@finish.heat, to - moved)
 }

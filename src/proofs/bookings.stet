@@ -1,0 +1,85 @@
+// Why the search's answers are just the schedules that work.
+part of bookings
+
+// Whether any steak that's on the patch is booked, or due before this second.
+spec fn is_cleared(kitchen: Kitchen, bookings: [Booking], patch: Patch, second: Int) -> Bool {
+  every holder in 0..order_count {
+    if outlook_of(kitchen, :player).slot(holder).is_on(patch)
+        and kitchen.orders[holder].due >= second {
+      any booking in bookings { booking.id == holder }
+    }
+  }
+}
+
+spec fn is_choice(kitchen: Kitchen, bookings: [Booking], booking: Booking, timing: Timing) -> Bool {
+  timing.id == booking.id
+    and timing.finish == booking.finish
+    and pays(outlook_of(kitchen, :player), timing)
+    and if timing.move_at is some(at) {
+      is_cleared(kitchen, bookings, timing.finish, at)
+    } else {
+      true
+    }
+}
+
+spec fn are_choices_for(kitchen: Kitchen, bookings: [Booking], choices: [List<Timing>]) -> Bool {
+  choices.size == bookings.size and every at in 0..bookings.size {
+    every timing: Timing {
+      choices[at].has(timing) == is_choice(kitchen, bookings, bookings[at], timing)
+    }
+  }
+}
+
+// Two steaks are on different patches, which is all that the test for a clash takes for granted.
+proof fn steaks_clash(kitchen: Kitchen, a: Timing, b: Timing) {
+  require pays(outlook_of(kitchen, :player), a), pays(outlook_of(kitchen, :player), b), a.id != b.id
+
+  claim needs.clash(a, b) == not (makes_way(a, b) and makes_way(b, a))
+
+  needs.a_clash_is_in_the_way(a, b)
+}
+
+proof fn answers_work(
+  kitchen: Kitchen,
+  bookings: [Booking],
+  choices: [List<Timing>],
+  timetable: Timetable,
+) {
+  require is_in_number_order(bookings), are_choices_for(kitchen, bookings, choices)
+
+  claim if is_answer(timetable, choices) { works_for(kitchen, bookings, timetable) }
+
+  if is_answer(timetable, choices) {
+    prove every at in 0..bookings.size { is_choice(kitchen, bookings, bookings[at], timetable[at]) }
+    prove is_for(bookings, timetable)
+    prove every timing in timetable {
+      waits_for_holders(outlook_of(kitchen, :player), timetable, timing)
+    }
+
+    prove every a in 0..timetable.size {
+      every b in 0..timetable.size { a == b or makes_way(timetable[a], timetable[b]) }
+    } by {
+      if a != b { steaks_clash(kitchen, timetable[a], timetable[b]) }
+    }
+  }
+}
+
+proof fn what_works_is_an_answer(
+  kitchen: Kitchen,
+  bookings: [Booking],
+  choices: [List<Timing>],
+  timetable: Timetable,
+) {
+  require is_in_number_order(bookings), are_choices_for(kitchen, bookings, choices)
+
+  claim if works_for(kitchen, bookings, timetable) { is_answer(timetable, choices) }
+
+  if works_for(kitchen, bookings, timetable) {
+    prove every at in 0..bookings.size { is_choice(kitchen, bookings, bookings[at], timetable[at]) }
+    prove every a in 0..timetable.size {
+      every b in 0..timetable.size { a == b or not needs.clash(timetable[a], timetable[b]) }
+    } by {
+      if a != b { steaks_clash(kitchen, timetable[a], timetable[b]) }
+    }
+  }
+}
