@@ -12,7 +12,7 @@ import ./orders { OrderId }
 import ./outlook { outlook_of }
 import ./story
 import ./timetable { Timetable }
-import ./workable { works }
+import ./workable { has_taken_a_patch, is_a_turn_later, is_on_schedule, works }
 
 pub type Game {
   pub readonly kitchen: Kitchen,
@@ -79,10 +79,25 @@ pub fn Game.play(edit self, action: Action, booking: Booking? = none) -> List<Te
     }
   }
 
+  // While the player keeps to the schedule and the computer takes no patch that it moves to, each
+  // booked steak stays booked until it has earned its full tip.
+  spec is_going_to_plan =
+    booking is none and is_on_schedule(old @timetable, (old @kitchen).now(), action)
+  claim if succeeds
+      and is_going_to_plan
+      and not has_taken_a_patch(old @kitchen, @kitchen, old @timetable) {
+    every timing in old @timetable {
+      is_booked(@timetable, timing.id)
+        or @kitchen.earned(:player, timing.id) == @kitchen.orders[timing.id].tip
+    }
+  }
+
   var events = act_and_tell(edit @kitchen, action)
+  proof outlook.own_action(old @kitchen, action, @kitchen)
   proof outlook.stays_on_course(old @kitchen, action, @kitchen, :computer, @computer.schedule)
   while not @kitchen.is_over() and @kitchen.next_cook() == :computer {
     invariant keeps_owners(old @kitchen, @kitchen)
+    invariant is_a_turn_later(old @kitchen, action, @kitchen)
     invariant every id: OrderId {
       if is_newly_claimed(old @kitchen, @kitchen, id)
           or (action is :wait(_) and (old self).is_assured(id)) {
@@ -96,12 +111,18 @@ pub fn Game.play(edit self, action: Action, booking: Booking? = none) -> List<Te
     reply = @computer.choose(@kitchen)
     told = act_and_tell(edit @kitchen, reply) catch _ { panic("the computer keeps to the rules") }
     proof outlook.stays_on_course(before, reply, @kitchen, :computer, @computer.schedule)
+    proof workable.remy_leaves_them_alone(before, reply, @kitchen)
     events.append(told)
   }
 
   var wanted = bookings_in(@timetable)
   if booking is some(added) { wanted = with_booking(wanted, added) }
-  events + replan(edit @timetable, @kitchen, bookings_after(wanted, action, @kitchen))
+  wanted = bookings_after(wanted, action, @kitchen)
+  proof if is_going_to_plan and not has_taken_a_patch(old @kitchen, @kitchen, @timetable) {
+    bookings.they_still_fit(old @kitchen, action, @kitchen, @timetable, wanted)
+  }
+
+  events + replan(edit @timetable, @kitchen, wanted)
 }
 
 // Works out the schedule afresh, and tells of each booking that no longer fits.

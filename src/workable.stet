@@ -1,8 +1,8 @@
 // What it means for the player's schedule to work, for the claims to use. None of this is built
 // into the program.
 import ./grill { Heat, Patch }
-import ./kitchen { Action, Kitchen }
-import ./orders { order_count }
+import ./kitchen { Action, Kitchen, is_next, seconds_for }
+import ./orders { OrderId, order_count }
 import ./outlook { Meat, Outlook, outlook_of, verdict }
 import ./timings { Timing }
 
@@ -111,4 +111,20 @@ pub spec fn has_step_at(timing: Timing, second: Int) -> Bool {
   (timing.move_at is some(move) and move == second)
     or (timing.turn_at is some(turn) and turn == second)
     or timing.rest_at == second
+}
+
+// Whether this is the step that's due, or if none is, a second's wait. That's all that `go` does.
+pub spec fn is_on_schedule(timetable: [Timing], second: Int, action: Action) -> Bool {
+  (any timing in timetable { is_step(timing, second, action) })
+    or (action == :wait(1) and every timing in timetable { not has_step_at(timing, second) })
+}
+
+// Whether Remy has put a steak on a patch that the timetable moves to.
+pub spec fn has_taken_a_patch(before: Kitchen, after: Kitchen, timetable: [Timing]) -> Bool {
+  any timing in timetable {
+    timing.move_at is not none and any id: OrderId {
+      after.steak_of(:computer, id)?.patch == timing.finish
+        and before.steak_of(:computer, id)?.patch != timing.finish
+    }
+  }
 }

@@ -83,3 +83,54 @@ proof fn what_works_is_an_answer(
     }
   }
 }
+
+proof fn either_can_be_filtered(kitchen: Kitchen, timetable: Timetable) {
+  decreases timetable.size
+
+  claim bookings_in(timetable).filter(booking => kitchen.steak_of(:player, booking.id) is not none)
+    == bookings_in(timetable.filter(timing => kitchen.steak_of(:player, timing.id) is not none))
+
+  if timetable.size > 0 {
+    either_can_be_filtered(kitchen, timetable[..timetable.size - 1])
+  }
+}
+
+// What's left of a schedule is one that works for the bookings that are left.
+pub proof fn they_still_fit(
+  before: Kitchen,
+  action: Action,
+  after: Kitchen,
+  timetable: Timetable,
+  wanted: List<Booking>,
+) {
+  require works(outlook_of(before, :player), timetable), is_in_number_order(bookings_in(timetable))
+  require is_on_schedule(timetable, before.now(), action), is_a_turn_later(before, action, after)
+  require not has_taken_a_patch(before, after, timetable)
+  require wanted == bookings_after(bookings_in(timetable), action, after)
+
+  claim can_work(after, wanted)
+  claim every timing in timetable {
+    after.earned(:player, timing.id) == after.orders[timing.id].tip
+      or any booking in wanted { booking.id == timing.id }
+  }
+
+  now = before.now()
+  prove has_one_each(timetable)
+  workable.each_is_paid_or_cooking(before, action, after, timetable)
+  prove every timing in timetable {
+    if action is :move(id, patch) and id == timing.id { patch == timing.finish }
+  }
+
+  cooking = timetable.filter(timing => after.steak_of(:player, timing.id) is not none)
+  left = cooking.map(timing => remainder(timing, now))
+  either_can_be_filtered(after, timetable)
+  prove every booking in bookings_in(cooking) {
+    if action is :move(id, patch) and id == booking.id { patch == booking.finish }
+  }
+
+  prove wanted == bookings_in(cooking)
+  prove is_for(wanted, left)
+  prove is_left_of(timetable, now, left)
+  workable.the_rest_works(before, action, after, timetable, left)
+  prove works_for(after, wanted, left)
+}
