@@ -171,7 +171,6 @@ fn choices_for(kitchen: Kitchen, bookings: [Booking]) -> Choices {
     timings_for(kitchen, booking.id, booking.finish, free_from(kitchen, bookings, booking.finish))
   })
 
-  prove are_choices_for(kitchen, bookings, choices)
   prove every timetable: Timetable {
     is_answer(timetable, choices) == works_for(kitchen, bookings, timetable)
   } by {

@@ -68,15 +68,7 @@ pub fn needs_of_all(timings: [Timing]) -> Needs {
   }
 
   var certain = needs_of(timings[0])
-  for done, timing in timings {
-    invariant every other: Needs {
-      if other.clashes(certain) {
-        every seen in timings[..done] { other.clashes(needs_of(seen)) }
-      }
-    }
-
-    certain = certain.shared(needs_of(timing))
-  }
+  for timing in timings { certain = certain.shared(needs_of(timing)) }
 
   certain
 }

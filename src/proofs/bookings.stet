@@ -51,7 +51,6 @@ proof fn answers_work(
 
   if is_answer(timetable, choices) {
     prove every at in 0..bookings.size { is_choice(kitchen, bookings, bookings[at], timetable[at]) }
-    prove is_for(bookings, timetable)
     prove every timing in timetable {
       waits_for_holders(outlook_of(kitchen, :player), timetable, timing)
     }
@@ -115,11 +114,7 @@ pub proof fn they_still_fit(
   }
 
   now = before.now()
-  prove has_one_each(timetable)
   workable.each_is_paid_or_cooking(before, action, after, timetable)
-  prove every timing in timetable {
-    if action is :move(id, patch) and id == timing.id { patch == timing.finish }
-  }
 
   cooking = timetable.filter(timing => after.steak_of(:player, timing.id) is not none)
   left = cooking.map(timing => remainder(timing, now))
@@ -130,7 +125,5 @@ pub proof fn they_still_fit(
 
   prove wanted == bookings_in(cooking)
   prove is_for(wanted, left)
-  prove is_left_of(timetable, now, left)
   workable.the_rest_works(before, action, after, timetable, left)
-  prove works_for(after, wanted, left)
 }

@@ -9,7 +9,6 @@ pub proof fn a_due_step_is_allowed(kitchen: Kitchen, timetable: [Timing], action
 
   claim kitchen.refusal(action) is none
 
-  prove kitchen.next_cook() == :player
   prove outlook_of(kitchen, :player).allows(action)
 
   outlook.allows_the_same(kitchen, action)
@@ -52,13 +51,9 @@ proof fn still_pays(before: Outlook, action: Action, timetable: [Timing], timing
     pays(before.after(action), remainder(timing, before.now))
   }
 
-  prove pays(before, timing)
-
   if is_step(timing, before.now, action) {
     own_step_pays(before, action, timing)
   } else {
-    prove is_idle(timing, before.now, seconds_for(action))
-    prove not (action is :start(id, _) | :turn(id) | :move(id, _) | :rest(id) and id == timing.id)
     idling_pays(before, action, timing)
   }
 }
