@@ -7,8 +7,8 @@ import ./outlook { outlook_of }
 import ./timetable { Choices, Timetable, beats_at, find, is_answer, soonest }
 import ./timings { Timing, timings_for }
 import ./workable {
-  has_one_each, has_taken_a_patch, is_a_turn_later, is_left_of, is_on_schedule, remainder,
-  has_step_at, is_step, makes_way, pays, waits_for_holders, works,
+  has_step_at, has_taken_a_patch, is_a_turn_later, is_on_schedule, is_step, makes_way, pays,
+  remainder, waits_for_holders, works,
 }
 
 part proofs/bookings

@@ -1,8 +1,8 @@
 import random
 import ./fixtures { after, kitchen_with, medium }
 import ./kitchen { Action, seconds_for }
-import ./orders { Grade, Order }
-import ./schedule { Step, rehearse }
+import ./orders { Grade, Order, deal }
+import ./schedule { Step, finishes, rehearse }
 
 fn booked(pairs: [(OrderId, Patch)]) -> List<Booking> {
   pairs.map(((id, finish)) => Booking { id, finish })
@@ -72,8 +72,8 @@ fn busy_kitchen(edit rng: random.Rng) -> Kitchen {
 // Bookings for some of the player's steaks, each of which could earn its tip if it were alone.
 fn random_bookings(kitchen: Kitchen, edit rng: random.Rng) -> List<Booking> {
   order_ids.filter_map(id => {
-    finishes = Patch.all.filter(patch => not timings_for(kitchen, id, patch, 0).is_empty())
-    if rng.below(5) == 0 { none } else { Booking { id, finish: try rng.choice(finishes) } }
+    patches = Patch.all.filter(patch => not timings_for(kitchen, id, patch, 0).is_empty())
+    if rng.below(5) == 0 { none } else { Booking { id, finish: try rng.choice(patches) } }
   })
 }
 
@@ -129,4 +129,13 @@ test "the bookings that are kept are the best-paid set that fits" (seed: Int) {
   kitchen = busy_kitchen(edit rng)
   bookings = random_bookings(kitchen, edit rng)
   expect kept(kitchen, bookings) == best_by_trial(kitchen, bookings)
+}
+
+// This was among the slowest to search of many thousands of crowded kitchens.
+test "four steaks that are due late, and all have to move, get a schedule that pays in full" {
+  claims: List<Action> = [:start(7, :e), :wait(999), :start(3, :d), :start(11, :c), :start(8, :b)]
+  kitchen = after(Kitchen.new(deal(1008664)), claims)
+  bookings = booked([(3, :c), (7, :d), (8, :a), (11, :b)])
+  timetable = timetable_for(kitchen, bookings) else panic("they fit")
+  expect finishes(kitchen, :player, steps_of(timetable))
 }

@@ -96,8 +96,8 @@ pub fn find(choices: Choices) -> Timetable? {
     every other: Timetable { not is_answer(other, choices) }
   }
 
-  // The steaks that it has been stuck on, with the latest first.
-  var suspects = List<Int>(), pending: List<Choices> = [choices]
+  // A steak is listed in `dead_ends` once for each time that the search has been stuck on it.
+  var dead_ends = List<Int>(), pending: List<Choices> = [choices]
   while pending.pop() is some(next) {
     invariant every part in pending { is_within(part, choices) }
     invariant every other: Timetable {
@@ -110,7 +110,7 @@ pub fn find(choices: Choices) -> Timetable? {
 
     spec size = total(next)
     left = narrowed(next) catch stuck {
-      suspects = stuck.steaks + suspects.filter(steak => not stuck.steaks.has(steak))
+      dead_ends.extend(stuck.steaks)
       continue
     }
 
@@ -119,8 +119,8 @@ pub fn find(choices: Choices) -> Timetable? {
     if clashing.is_empty() { return firsts }
 
     // Splitting a steak that's no trouble would lead to the same dead ends in both halves.
-    steak = clashing.filter(at => left[at].size > 1).min_by(at => suspects.find(at) else left.size)
-      else continue
+    splittable = clashing.filter(at => left[at].size > 1)
+    steak = splittable.max_by(at => dead_ends.count(each => each == at)) else continue
     (early, late) = halves(left, steak)
     proof halves_take_fewer_tries(total(early), total(late), size)
     pending.push(late)
