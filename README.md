@@ -16,6 +16,11 @@ A scheduling duel at the terminal. You and Remy, the computer, share a grill wit
 | `rest 12` | 4 | Takes it off and serves it, no later than its due second |
 | `wait 5` | 5 | Does nothing for that long |
 | `wait` | 1 or more | Does nothing until a steak needs you or a patch comes free |
+| `book 12 a d` | 6 | Claims order 12 for A, and has its steps planned to finish on D. `book 12 a` finishes on A |
+| `book 12 d` | 0 | Has steps planned for a steak that you already have, to finish on D |
+| `fit 12` | 0 | Lists the patches on which order 12 can be booked |
+| `drop 12` | 0 | Ends its booking |
+| `go` | 1 or more | Waits for your next booked step, and does it. It stops short whenever `wait` would |
 | `look`, `help`, `quit` | 0 | |
 
 First letters will do, as in `c 12 a`. You win ties on the clock.
@@ -36,7 +41,13 @@ With `--seed 6`, after `claim 12 a`, the board begins:
 
 The `>` line says what your steak needs if it stays put. The open orders below it show how long each would take at each heat. Remy's schedule is on the board too, so if it counts on a patch, you can get there first, and the board says when you're blocking its move. Remy will do the same to you.
 
-A steak that won't reach its range in time where it lies still gets a cue, such as `> too slow here: turn at 28-30`, which is when its down side is about halfway to the range. That cue is a rule of thumb, and planning a move is your job.
+A steak that won't reach its range in time where it lies still gets a cue, such as `> too slow here: turn at 28-30`, which is when its down side is about halfway to the range. That cue is a rule of thumb, and no cue covers a move.
+
+To have the seconds found for you, book the steak. With `--seed 6`, after `book 12 a b`, its line is:
+
+    > booked: move to B NOW, turn at 12, rest at 32
+
+A booking is accepted only if a schedule *works* for it and all your others: with Remy doing nothing more, you could take each step in its second, and every booked steak would earn its full tip. Each gets one move at most, one turn at most and a rest. Type `go` until they're served, or act by hand, and the schedule is worked out again. If you miss a step, or Remy takes a patch that you need, the game keeps the best-paid bookings that still fit, and tells you of the rest. Remy can't see your bookings.
 
 ## What's proved
 **The rules**
@@ -57,6 +68,12 @@ A steak that won't reach its range in time where it lies still gets a cue, such 
 **A slow steak's cue**
 - If you turn a slow steak once, as it's cued on the patch where it lies and before its down side passes half of its range's low end, it isn't lopsided when you serve it underdone for a tip, or in its first second in range, wherever you move it afterward. That it gets a cue at all, and that the board prints those seconds, is only tested.
 
+**Bookings**
+- The schedule that the game holds for you always works, and `go` is refused only when nothing is booked.
+- `book` is refused just when `claim` would be, or no schedule works. For a given starting patch, `fit` finds just the finishes for which one does. When the schedule is worked out again, no booking is lost if one works for them all. These go by the definition of "works" in src/workable.stet. That it leaves out no schedule that you could play is only tested.
+- When you take the step that's due, or wait a second while none is, and Remy takes no patch that your schedule moves to, every booked steak stays booked or has earned its full tip. That `go` does only those two things is only tested.
+- A `book`, `drop` or `go` that's refused changes nothing. Dropping a booking, or booking a steak that you already have, changes no clock, steak or order, and nothing of Remy's.
+
 **The end**
 - Remy's turns always come to an end, each of yours is later than the last, and the game is over once both clocks pass the last deadline.
 - No seed and nothing that you type can crash the game. That leaves out running out of memory, and a failure of the terminal itself.
@@ -68,6 +85,10 @@ A steak that won't reach its range in time where it lies still gets a cue, such 
 - The deal's mix of orders, and that each can earn its full tip.
 - That following the `>` line earns the full tip whenever the steak could earn it where it lies, and half if it can only be a little underdone.
 - Which seconds a slow steak's cue gives, and when a plain `wait` ends, including that it never passes a NOW.
+- Which schedule is chosen when several work, which bookings are kept when they don't all fit, and what a move by hand does to a booking.
+- That an evening with bookings goes just as it would by hand.
 - The commands and all that's printed. That includes the score, the winner's name, that the schedule on the board is the one that Remy follows, and that it never shows a move to a patch where your steak would still be.
+
+The time that a reply takes was measured by hand. The slowest search in 160,000 crowded kitchens took a quarter of a second.
 
 Random games are also compared with a plain second-by-second model, after every action: the clocks, what's refused, the steaks, the orders that leave, the tips, the fines and the winner.
