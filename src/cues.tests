@@ -31,8 +31,9 @@ test "a cook isn't called for a patch that's taken" {
   expect is_needed(kitchen, :player) and not is_needed(after(kitchen, [:start(1, :a)]), :player)
 }
 
-test "nor for a steak that's booked" {
-  kitchen = after(kitchen_with([Order { ..medium, wish: :seared }, medium]), [:start(0, :b)])
+test "nor for a steak that's booked, whether it needs a heat or a turn" {
+  (order, pause) = each((Order { ..medium, wish: :seared }, 1), (medium, 6))
+  kitchen = after(kitchen_with([order, medium]), [:start(0, :b), :wait(99), :wait(pause)])
   expect not is_needed(kitchen, :player, [0]) and is_needed(kitchen, :player, [1])
 }
 

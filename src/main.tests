@@ -231,6 +231,13 @@ test "or with level tips, the lower number, which is told after the other events
   })
 }
 
+test "bookings that are lost together are told of in number order" with scenarios {
+  with_tool(() => {
+    expect told("book 12 b, book 7 c, wait 20", seed: 17)[5..7]
+      == ["[ 32] Your booking for #7 no longer fits.", "[ 32] Your booking for #12 no longer fits."]
+  })
+}
+
 test "a booked steak that's binned just stops being booked" with scenarios {
   with_tool(() => {
     expect told("book 1 b, wait 39, drop 1", seed: 73)[2..] == ["#1 isn't booked."]
