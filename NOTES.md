@@ -1,7 +1,7 @@
 # Notes
 
 ## Open questions about the spec
-None.
+- What should `book 3` do with an open order that fits only if its steak is moved? With `--seed 6`, after `book 12 a`, no `book 6` with one patch is accepted, but `book 6 e a` is. The ticket has it try only single patches, and `#6 doesn't fit.` would break rule 12. So for now it's refused, at no cost, with `#6 fits only with a move. Type fit 6 for the ways.` It could choose both patches instead.
 
 ## Rules that must always hold
 1. The cook with less time on the clock acts next, and I win a tie. An action costs its cook the listed seconds, and costs the other cook nothing.
@@ -17,6 +17,7 @@ None.
 11. If I type only `go`, and Remy takes no patch that my schedule moves to, every booked steak earns its full tip.
 12. I'm told that something doesn't fit only when no schedule works.
 13. Booking bends no rule: the evening goes just as if I'd typed the same claims, steps and waits by hand.
+14. When `book 3` is accepted, the evening goes just as if I'd named what it chose.
 
 ## Other rules
 SPEC.md is a short brief, so the numbers in the game are ours.
@@ -44,7 +45,10 @@ SPEC.md is a short brief, so the numbers in the game are ours.
 - The computer may keep a steak that it has given up on until it's binned, since it often saves one later.
 
 ### Bookings
-- `book 3 d` for a steak of mine replaces any earlier booking for it. Every other `book` is a claim, and can first be refused as `claim` would be. Any `book` is refused unless a schedule works for it and all my other bookings.
+- `book 3 d` for a steak of mine replaces any earlier booking for it. Every other `book` that names a patch is a claim, and can first be refused as `claim` would be. Any `book` is refused unless a schedule works for it and all my other bookings.
+- `book 3` takes the first patch for which `book 3 a` would be accepted, and prints just what that would. An open order tries the free patches from A to E. A steak of mine, booked or not, tries the patch where it lies, and then the others from A to E.
+  - It says `#3 doesn't fit.` just when `fit 3` would. An open order that fits only with a move is refused in other words, as above.
+  - Any other order gets `#3 isn't an open order.`
 - `fit` lists just what `book` would accept, with a line for each starting patch that has a finish. My own steak starts where it lies. Any other order that isn't open is refused as by `claim`.
 - `go` does the step that's due now. If none is, it waits as a plain `wait` does, and then does a step only if one is due. With no bookings it's refused.
 - Only claims, steps and waits cost seconds. `book`, `drop` and `go` end with one board, unless they're refused. `fit` prints none.
