@@ -173,10 +173,13 @@ pub fn Game.book(edit self, id: OrderId, patch: Patch, finish: Patch?) -> List<T
 }
 
 // Lists the ways in which `book` would accept the order.
-pub fn Game.fit(self, id: OrderId) -> List<Text> {
+pub fn Game.fit(self, id: OrderId) -> List<Text> { story.ways_to_book(id, @ways_to_book(id)) }
+
+// Each patch that the order could start on, from A to E, with those that it could then finish on.
+fn Game.ways_to_book(self, id: OrderId) -> List<(Patch, List<Patch>)> {
   booked = bookings_in(@timetable)
   if @kitchen.steak_of(:player, id) is some(on) {
-    return story.ways_to_book(id, [(on.patch, bookings.finishes_for(@kitchen, booked, id))])
+    return [(on.patch, bookings.finishes_for(@kitchen, booked, id))]
   }
 
   if @kitchen.statuses[id] != :open { fail Refusal.not_open(id) }
@@ -186,7 +189,7 @@ pub fn Game.fit(self, id: OrderId) -> List<Text> {
     ways.push((start, bookings.finishes_for(after_claim(@kitchen, id, start), booked, id)))
   }
 
-  story.ways_to_book(id, ways)
+  ways
 }
 
 // The kitchen just after the player's claim, before the computer has replied.
