@@ -18,6 +18,7 @@ A scheduling duel at the terminal. You and Remy, the computer, share a grill wit
 | `wait` | 1 or more | Does nothing until a steak needs you or a patch comes free |
 | `book 12 a d` | 6 | Claims order 12 for A, and has its steps planned to finish on D. `book 12 a` finishes on A |
 | `book 12 d` | 0 | Has steps planned for a steak that you already have, to finish on D |
+| `book 12` | 6 or 0 | Books order 12, or your steak 12, and has its patch chosen |
 | `fit 12` | 0 | Lists the patches on which order 12 can be booked |
 | `drop 12` | 0 | Ends its booking |
 | `go` | 1 or more | Waits for your next booked step, and does it. It stops short whenever `wait` would |
@@ -48,6 +49,8 @@ To have the seconds found for you, book the steak. With `--seed 6`, after `book 
     > booked: move to B NOW, turn at 12, rest at 32
 
 A booking is accepted only if a schedule *works* for it and all your others: with Remy doing nothing more, you could take each step in its second, and every booked steak would earn its full tip. Each gets one move at most, one turn at most and a rest. Type `go` until they're served, or act by hand, and the schedule is worked out again. If you miss a step, or Remy takes a patch that you need, the game keeps the best-paid bookings that still fit, and tells you of the rest. Remy can't see your bookings.
+
+If you don't mind which patch, leave it out. For an open order, `book 12` claims the first free patch from A to E on which the steak can both start and finish. If it would have to be moved, you're told so at no cost, and `fit 12` lists the pairs of patches that you can name. A steak that you already have is booked, for free, to finish where it lies, or else on the first patch from A to E that works. That replaces any earlier booking for it.
 
 ## What's proved
 **The rules**

@@ -38,7 +38,12 @@ pub spec fn can_work(kitchen: Kitchen, bookings: [Booking]) -> Bool {
   any timetable: Timetable { works_for(kitchen, bookings, timetable) }
 }
 
-pub type Objection = no_fit(OrderId) | not_booked(OrderId) | nothing_booked
+pub type Objection =
+  | no_fit(OrderId)      // No schedule works with the patches that were named.
+  | no_way(OrderId)      // None works with any patches.
+  | needs_move(OrderId)  // An open order fits, but not on a single patch.
+  | not_booked(OrderId)
+  | nothing_booked
 
 pub fn bookings_in(timetable: Timetable) -> List<Booking> {
   timetable.map(timing => Booking { id: timing.id, finish: timing.finish })

@@ -7,6 +7,7 @@ pub type Command =
   | act(Action)
   | stand_by
   | book(OrderId, Patch, Patch?)
+  | book_anywhere(OrderId)
   | fit(OrderId)
   | drop(OrderId)
   | go
@@ -20,7 +21,7 @@ pub table Mistake | message: Text {
   move_usage      | "Name an order and a patch, as in: move 3 a"
   turn_usage      | "Name one order, as in: turn 3"
   rest_usage      | "Name one order, as in: rest 3"
-  book_usage      | "Name an order and one or two patches, as in: book 3 a d"
+  book_usage      | "Name an order and up to two patches, as in: book 3 a d"
   fit_usage       | "Name one order, as in: fit 3"
   drop_usage      | "Name one order, as in: drop 3"
   bad_order       | "The orders are numbered 1 to {order_count}."
@@ -45,6 +46,7 @@ pub fn parse(line: Str) -> Command {
     ("wait" | "w", []) => :stand_by
     ("wait" | "w", [seconds]) => :act(:wait(parse_pause(seconds)))
     ("wait" | "w", _) => fail Mistake.bad_pause
+    ("book" | "b", [id]) => :book_anywhere(parse_order(id))
     ("book" | "b", [id, patch]) => :book(parse_order(id), parse_patch(patch), none)
     ("book" | "b", [id, patch, finish]) =>
       :book(parse_order(id), parse_patch(patch), parse_patch(finish))

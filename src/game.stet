@@ -172,6 +172,20 @@ pub fn Game.book(edit self, id: OrderId, patch: Patch, finish: Patch?) -> List<T
   @play(:start(id, patch), booking)
 }
 
+// Books an open order or one of the player's steaks, on a patch that's chosen for it.
+pub fn Game.book_anywhere(edit self, id: OrderId) -> List<Text> { @book(id, @patch_for(id), none) }
+
+// The first patch that `book` would accept by itself. A steak stays where it starts if it can.
+fn Game.patch_for(self, id: OrderId) -> Patch {
+  ways = @ways_to_book(id)
+  if ways.first_where(((start, finishes)) => finishes.has(start)) is some(way) { return way.0 }
+
+  // Any way that's left has a move, and an open order would need two patches named for that.
+  moving = ways.first_where(way => not way.1.is_empty()) else fail Objection.no_way(id)
+  if @kitchen.statuses[id] == :open { fail Objection.needs_move(id) }
+  moving.1[0]
+}
+
 // Lists the ways in which `book` would accept the order.
 pub fn Game.fit(self, id: OrderId) -> List<Text> { story.ways_to_book(id, @ways_to_book(id)) }
 

@@ -11,6 +11,7 @@ Whoever is earlier on the clock acts next, and you win ties.
   wait           do nothing until a steak needs you or a patch comes free
   book 3 a d 6s  claim order 3 for A, and have its steps planned to finish on D
   book 3 d       have steps planned for your steak 3, and drop 3 to cancel them
+  book 3         book order 3 or your steak 3, and have its patch chosen
   fit 3          list the patches on which order 3 can be booked
   go             wait for your next booked step, and do it
   look, help and quit are free. First letters will do: c 3 b

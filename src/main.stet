@@ -26,6 +26,7 @@ fn obey(edit game: Game, typed: Command) {
     :act(action) => print_lines(game.play(action))
     :stand_by => print_lines(game.stand_by())
     :book(id, patch, finish) => print_lines(game.book(id, patch, finish))
+    :book_anywhere(id) => print_lines(game.book_anywhere(id))
     :fit(id) => return print_lines(game.fit(id))
     :drop(id) => print_lines(game.drop(id))
     :go => print_lines(game.go())

@@ -91,7 +91,7 @@ pub fn ways_to_book(id: OrderId, ways: [(Patch, List<Patch>)]) -> List<Text> {
     "{ticket(id)}: start on {start.letter}, finish on {letters}"
   })
 
-  if lines.is_empty() { ["{ticket(id)} doesn't fit."] } else { lines }
+  if lines.is_empty() { [explain_objection(:no_way(id))] } else { lines }
 }
 
 pub fn explain(refusal: Refusal) -> Text {
@@ -106,6 +106,8 @@ pub fn explain(refusal: Refusal) -> Text {
 pub fn explain_objection(objection: Objection) -> Text {
   match objection {
     :no_fit(id) => "{ticket(id)} doesn't fit that way."
+    :no_way(id) => "{ticket(id)} doesn't fit."
+    :needs_move(id) => "{ticket(id)} fits only with a move. Type fit {id + 1} for the ways."
     :not_booked(id) => "{ticket(id)} isn't booked."
     :nothing_booked => "Nothing is booked."
   }
