@@ -311,6 +311,49 @@ test "fit lists just what book would accept" (seed: Int) {
   expect game.fit(id) == story.ways_to_book(id, ways)
 }
 
+// The patches that a `book` with none is to try, in turn.
+fn patches_to_try(kitchen: Kitchen, id: OrderId) -> List<Patch> {
+  on = kitchen.steak_of(:player, id) else return Patch.all.filter(patch => kitchen.is_free(patch))
+  [on.patch] + Patch.all.filter(patch => patch != on.patch)
+}
+
+// Compares `book` with no patch against naming each patch in turn.
+fn check_book_anywhere(game: Game, id: OrderId) {
+  var chosen = copy game, named = copy game
+  for patch in patches_to_try(game.kitchen, id) {
+    events = named.book(id, patch, none) catch _ { continue }
+    expect chosen.book_anywhere(id) == events
+    expect chosen == named
+    return
+  }
+
+  if game.kitchen.statuses[id] != :open and game.kitchen.steak_of(:player, id) is none {
+    expect chosen.book_anywhere(id) fails Refusal.not_open(_)
+  } else if Patch.all.any(start => Patch.all.any(finish => accepts(game, id, start, finish))) {
+    expect chosen.book_anywhere(id) fails Objection.needs_move(_)
+  } else {
+    expect chosen.book_anywhere(id) fails Objection.no_way(_)
+  }
+
+  expect chosen == game
+}
+
+test "book with no patch does just what naming the first that's accepted does" (seed: Int) {
+  var game = Game.new(Kitchen.new(deal(seed))), rng = random.new(seed)
+  while game.kitchen.now() < (seed & 63) and not game.kitchen.is_over() {
+    dabble(edit game, edit rng)
+  }
+
+  for id in order_ids { check_book_anywhere(game, id) }
+}
+
+test "an open order doesn't fit when no patch is free" {
+  late = Order { ..medium, due: 100 }
+  claims: List<Action> = Patch.all.map(patch => :start(Int(patch), patch))
+  var game = Game.new(after(kitchen_with([late; 6]), claims + [:wait(6)]))
+  expect game.book_anywhere(5) fails Objection.no_way(5)
+}
+
 // Why a plain wait that was at `before` a second ago should end now, going by the board.
 fn should_wake(before: Game, events: [Text], game: Game) -> Bool {
   has_freed =
@@ -379,11 +422,12 @@ test "an evening of bookings goes just as it does when the same things are typed
   while not game.kitchen.is_over() {
     id = rng.below(12)
     patch = Patch.all[rng.below(5)]
-    events = match rng.below(12) {
+    events = match rng.below(14) {
       0 => game.stand_by()
       1 => game.drop(id)
       2 | 3 => game.go()
       4..=7 => game.book(id, patch, none)
+      12 | 13 => game.book_anywhere(id)
       else => game.book(id, patch, Patch.all[rng.below(5)])
     } catch _ {
       []

@@ -12,3 +12,14 @@ done > commands
 timeout 10 "$PROGRAM" --seed 93415 < commands > out
 awk '/^== Second/ { n = 0 } /> booked:/ && ++n == 4 { four = 1 } END { exit !four }' out
 awk 'length > 80 { print "too wide: " $0; exit 1 }' out
+
+# A whole evening in which book chooses every patch, and is tried on every order before each go.
+for _ in $(seq 60); do
+  seq -f 'book %g' 12
+  echo go
+done > commands
+echo 'wait 999' >> commands  # With nothing booked, go lets no time pass.
+timeout 10 "$PROGRAM" --seed 93415 < commands > out
+grep -qxF '== The kitchen is closed ==' out
+grep -q 'You rest #.*perfect!' out
+awk 'length > 80 { print "too wide: " $0; exit 1 }' out
