@@ -347,6 +347,17 @@ test "book with no patch does just what naming the first that's accepted does" (
   for id in order_ids { check_book_anywhere(game, id) }
 }
 
+test "and so it does for a steak that was claimed by hand, which often has to move" (
+  seed: Int,
+  patch: Patch,
+) {
+  for id in order_ids {
+    var game = Game.new(Kitchen.new(deal(seed)))
+    _ = game.play(:start(id, patch))
+    check_book_anywhere(game, id)
+  }
+}
+
 test "an open order doesn't fit when no patch is free" {
   late = Order { ..medium, due: 100 }
   claims: List<Action> = Patch.all.map(patch => :start(Int(patch), patch))
