@@ -73,7 +73,8 @@ If you don't mind which patch, leave it out. For an open order, `book 12` claims
 
 **Bookings**
 - The schedule that the game holds for you always works, and `go` is refused only when nothing is booked.
-- `book` is refused just when `claim` would be, or no schedule works. For a given starting patch, `fit` finds just the finishes for which one does. When the schedule is worked out again, no booking is lost if one works for them all. These go by the definition of "works" in src/workable.stet. That it leaves out no schedule that you could play is only tested.
+- A `book` that names a patch is refused just when `claim` would be, or no schedule works. For a given starting patch, `fit` finds just the finishes for which one does. When the schedule is worked out again, no booking is lost if one works for them all. These go by the definition of "works" in src/workable.stet. That it leaves out no schedule that you could play is only tested.
+- A `book` with no patch is accepted just when one with a single patch would be. It takes the first such patch, in the order given above, and leaves the same game and the same events as if you'd named it. It finds that an order doesn't fit only when no schedule works with any start and finish, and that it needs a move only when one does. The words for those answers are only tested.
 - When you take the step that's due, or wait a second while none is, and Remy takes no patch that your schedule moves to, every booked steak stays booked or has earned its full tip. That `go` does only those two things is only tested.
 - A `book`, `drop` or `go` that's refused changes nothing. Dropping a booking, or booking a steak that you already have, changes no clock, steak or order, and nothing of Remy's.
 

@@ -1,5 +1,5 @@
 // The player's bookings, and the schedule that's planned for them.
-import ./grill { Patch }
+import ./grill { Patch, is_in_letter_order }
 import ./kitchen { Action, Kitchen, order_ids }
 import ./needs
 import ./orders { OrderId, order_count }
@@ -97,6 +97,7 @@ pub fn fit(kitchen: Kitchen, bookings: [Booking]) -> Bool {
 pub fn finishes_for(kitchen: Kitchen, bookings: [Booking], id: OrderId) -> List<Patch> {
   proved require is_in_number_order(bookings)
 
+  claim is_in_letter_order(result)
   claim every finish: Patch {
     result.has(finish) == can_work(kitchen, with_booking(bookings, Booking { id, finish }))
   }

@@ -6,13 +6,15 @@ import ./bookings {
 }
 import ./computer { Computer }
 import ./cues
-import ./grill { Patch }
+import ./grill { Patch, is_in_letter_order }
 import ./kitchen { Action, Kitchen, Refusal, is_next, seconds_for }
 import ./orders { OrderId }
 import ./outlook { outlook_of }
 import ./story
 import ./timetable { Timetable }
 import ./workable { has_taken_a_patch, is_a_turn_later, is_on_schedule, works }
+
+part proofs/game
 
 pub type Game {
   pub readonly kitchen: Kitchen,
@@ -173,15 +175,47 @@ pub fn Game.book(edit self, id: OrderId, patch: Patch, finish: Patch?) -> List<T
 }
 
 // Books an open order or one of the player's steaks, on a patch that's chosen for it.
-pub fn Game.book_anywhere(edit self, id: OrderId) -> List<Text> { @book(id, @patch_for(id), none) }
+pub fn Game.book_anywhere(edit self, id: OrderId) -> List<Text> {
+  spec before = old self
+
+  // It's accepted just when some patch would be, and then does just what naming that patch does.
+  claim succeeds == any patch: Patch { before.would_book(id, patch) }
+  claim if succeeds {
+    any patch: Patch {
+      before.is_first_choice(id, patch)
+        and after_book(before, id, patch) returns named
+        and named == (self, result)
+    }
+  }
+
+  claim if fails { self == before }
+  claim (fails Refusal(_))
+    == (before.kitchen.statuses[id] != :open and before.kitchen.steak_of(:player, id) is none)
+
+  // The player is told that it doesn't fit only when no schedule works, with any patches at all.
+  claim if fails Objection(_) {
+    if before.has_any_way(id) { fails Objection.needs_move(_) } else { fails Objection.no_way(_) }
+  }
+
+  @book(id, @patch_for(id), none)
+}
 
 // The first patch that `book` would accept by itself. A steak stays where it starts if it can.
 fn Game.patch_for(self, id: OrderId) -> Patch {
+  claim succeeds == any patch: Patch { @would_book(id, patch) }
+  claim if succeeds { @is_first_choice(id, result) }
+  claim (fails Refusal(_))
+    == (@kitchen.statuses[id] != :open and @kitchen.steak_of(:player, id) is none)
+  claim if fails Objection(_) {
+    if @has_any_way(id) { fails Objection.needs_move(_) } else { fails Objection.no_way(_) }
+  }
+
   ways = @ways_to_book(id)
   if ways.first_where(((start, finishes)) => finishes.has(start)) is some(way) { return way.0 }
 
   // Any way that's left has a move, and an open order would need two patches named for that.
   moving = ways.first_where(way => not way.1.is_empty()) else fail Objection.no_way(id)
+  prove @has_way(id, moving.0, moving.1[0])
   if @kitchen.statuses[id] == :open { fail Objection.needs_move(id) }
   moving.1[0]
 }
@@ -191,6 +225,24 @@ pub fn Game.fit(self, id: OrderId) -> List<Text> { story.ways_to_book(id, @ways_
 
 // Each patch that the order could start on, from A to E, with those that it could then finish on.
 fn Game.ways_to_book(self, id: OrderId) -> List<(Patch, List<Patch>)> {
+  claim fails == (@kitchen.statuses[id] != :open and @kitchen.steak_of(:player, id) is none)
+  claim if succeeds {
+    every start: Patch {
+      every finish: Patch {
+        @has_way(id, start, finish) == any way in result { way.0 == start and way.1.has(finish) }
+      }
+    }
+  }
+
+  claim if succeeds {
+    is_in_letter_order(result.map(way => way.0))
+      and every way in result { is_in_letter_order(way.1) }
+  }
+
+  claim if @kitchen.steak_of(:player, id) is some(on) {
+    succeeds and result.size == 1 and result[0].0 == on.patch
+  }
+
   booked = bookings_in(@timetable)
   if @kitchen.steak_of(:player, id) is some(on) {
     return [(on.patch, bookings.finishes_for(@kitchen, booked, id))]
