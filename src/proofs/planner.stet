@@ -66,7 +66,6 @@ proof fn sound_steps_can_be_followed(outlook: Outlook, steps: [Step]) {
     rest = steps[1..]
     next = outlook.until(first.at).after(first.action)
     prove steps.count_of(first) == 1
-    prove rest.count_of(first) == 0
     prove not rest.has(first)
     prove outlook.until(first.at).allows(first.action)
     prove every step in rest { can_precede(first, step) }
