@@ -66,16 +66,20 @@ If you don't mind which patch, leave it out. For an open order, `book 12` claims
 - It claims an order only with a schedule that would earn the full tip on that order, and on every steak that it has, if you only waited. The search isn't proved to find one: Remy plays each schedule out before it claims, and that check is proved to be right.
 - If you do only wait from then on, for any lengths of time, those steaks do earn their full tips. Remy may change its schedule meanwhile, but only for another that would. The proof stops at your next claim, turn, move or rest.
 - Whatever you do, it never picks an action that would be refused.
-- When it sets out to take a patch from you, one of your steaks is on another heat, it leaves no patch of this heat free, and its own tips are safe. Whether your steak really needs that heat is only tested.
+- When it takes a patch in order to block you, you have a steak on a different heat, and it leaves no patch of the blocked heat free. Its own steaks would still earn their full tips if you only waited. Whether your steak really needs that heat is only tested.
 
 **A slow steak's cue**
-- If you turn a slow steak once, as it's cued on the patch where it lies and before its down side passes half of its range's low end, it isn't lopsided when you serve it underdone for a tip, or in its first second in range, wherever you move it afterward. That it gets a cue at all, and that the board prints those seconds, is only tested.
+- Say that you turn a slow steak just once, when it's cued on the patch where it lies, and its down side is at most half of its range's low end (30, for 60-69). Wherever you then move it, it isn't lopsided if you serve it underdone for a tip, or in its first second in range. The board goes on saying `turn NOW` a little past half, and a turn that late can leave it lopsided.
 
 **Bookings**
+
+Here a schedule *works* only if it needs no more than one move and one turn for each steak. It also has to assume that Remy's steaks, and any that you haven't booked, stay where they are until they're due. So an order that doesn't fit may still earn its full tip if you cook it by hand.
 - The schedule that the game holds for you always works, and `go` is refused only when nothing is booked.
-- A `book` that names a patch is refused just when `claim` would be, or no schedule works. For a given starting patch, `fit` finds just the finishes for which one does. When the schedule is worked out again, no booking is lost if one works for them all. These go by the definition of "works" in src/workable.stet. That it leaves out no schedule that you could play is only tested.
-- A `book` with no patch is accepted just when one with a single patch would be. It takes the first such patch, in the order given above, and leaves the same game and the same events as if you'd named it. It finds that an order doesn't fit only when no schedule works with any start and finish, and that it needs a move only when one does. The words for those answers are only tested.
-- When you take the step that's due, or wait a second while none is, and Remy takes no patch that your schedule moves to, every booked steak stays booked or has earned its full tip. That `go` does only those two things is only tested.
+- A `book` that names a patch is accepted just when a schedule works for it and your other bookings. If it claims an order, that claim has to be allowed too.
+- `fit` finds every start and finish for which a schedule works, and no others.
+- A `book` with no patch is accepted just when naming a single patch would be. It takes the first such patch, in the order given above, and does just what naming it would. It finds that an order doesn't fit only when no start and finish works, and that it needs a move only when some do.
+- When the schedule is worked out again, it keeps all the bookings that it's given, if one works for them all.
+- Each booked steak stays booked until it has earned its full tip, so long as you take each step when it's due, wait a second at a time in between, and Remy takes no patch that your schedule moves to.
 - A `book`, `drop` or `go` that's refused changes nothing. Dropping a booking, or booking a steak that you already have, changes no clock, steak or order, and nothing of Remy's.
 
 **The end**
@@ -88,11 +92,14 @@ If you don't mind which patch, leave it out. For an open order, `book 12` claims
 - That only taking a patch that Remy counts on can spoil its schedule.
 - The deal's mix of orders, and that each can earn its full tip.
 - That following the `>` line earns the full tip whenever the steak could earn it where it lies, and half if it can only be a little underdone.
-- Which seconds a slow steak's cue gives, and when a plain `wait` ends, including that it never passes a NOW.
-- Which schedule is chosen when several work, which bookings are kept when they don't all fit, and what a move by hand does to a booking.
+- That a slow steak gets a cue at all, which seconds the cue gives, and when a plain `wait` ends, including that it never passes a NOW.
+- That an accepted `book` makes the claim and the booking that you asked for, that `drop` ends the one that you name, and that `go` keeps to the schedule.
+- That your other bookings are carried over when you book, drop or depart from the schedule, and what a move by hand does to a booking.
+- That the search counts every schedule that you could play, within the limits given under Bookings.
+- Which schedule is chosen when several work, and which bookings are kept when they don't all fit.
 - That an evening with bookings goes just as it would by hand.
 - The commands and all that's printed. That includes the score, the winner's name, that the schedule on the board is the one that Remy follows, and that it never shows a move to a patch where your steak would still be.
 
-The time that a reply takes was measured by hand. The slowest search in 160,000 crowded kitchens took a quarter of a second.
+How long a reply takes isn't proved, and was only measured by hand. Nearly all take under a quarter of a second, but with five steaks of yours on the grill, one has taken over three seconds. REVIEWS.md has that case.
 
 Random games are also compared with a plain second-by-second model, after every action: the clocks, what's refused, the steaks, the orders that leave, the tips, the fines and the winner.
