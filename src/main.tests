@@ -184,6 +184,40 @@ fn told(commands: Str, seed: Int) -> List<Text> {
   shown
 }
 
+test "a plain wait ends in the last second that a turn and a move earn the full tip"
+    with scenarios {
+  with_tool(() => {
+    expect told("claim 5 d, wait 35, wait, fit 5, book 5 b, go, go, go, go", seed: 6)[2..] == [
+      "41 > lopsided: rest at 70-71",
+      "44 > lopsided: rest at 70-71",
+      "#5: start on D, finish on A/B/C",
+      "44 > booked: turn NOW, move to B at 46, rest at 62",
+      "[ 44] You turn #5.",
+      "46 > booked: move to B NOW, rest at 62",
+      "[ 46] You move #5 to B.",
+      "49 > booked: rest at 62",
+      "59 > booked: rest at 62",
+      "[ 62] You rest #5 at 78: perfect! Tip: $12.",
+    ]
+  })
+}
+
+test "and in the last that they earn half of it" with scenarios {
+  commands = "wait, claim 2 d, wait, wait, wait, move 2 a, turn 2, wait, rest 2"
+  with_tool(() => {
+    expect told(commands, seed: 82743)[4..] == [
+      "35 > too slow here: turn at 41-45",
+      "37 > too slow here: turn at 41-45",
+      "[ 37] You move #2 to A.",
+      "40 > too slow here: turn NOW",
+      "[ 40] You turn #2.",
+      "42 > too slow on this patch",
+      "48 > underdone: rest NOW",
+      "[ 48] You rest #2 at 55: underdone. Tip: $7 of $15.",
+    ]
+  })
+}
+
 test "dropping a booking loses another that counted on its patch" with scenarios {
   with_tool(() => {
     expect told("book 3 a, book 12 e a, drop 3, drop 12", seed: 0) == [
