@@ -1,8 +1,8 @@
-// Kitchens for the tests to start from, and a cook to play in them.
+// Kitchens for the tests to start from, a cook to play in them, and a model of a steak's best tip.
 import random
-import ./grill { Patch }
+import ./grill { Heat, Patch, Steak }
 import ./kitchen { Action, Kitchen }
-import ./orders { Order, order_count }
+import ./orders { Order, OrderId, order_count }
 
 // A kitchen with these orders first. The rest are due at once, so they're gone from the start.
 pub fn kitchen_with(first: [Order]) -> Kitchen {
@@ -34,4 +34,44 @@ pub fn meddle(kitchen: Kitchen, edit rng: random.Rng) -> Action {
 
     if kitchen.refusal(action) is none { return action }
   }
+}
+
+// The most that a steak at this heat could earn in the seconds that are `left`. In each of them it
+// tries resting, turning and moving to each of the `free` heats.
+pub fn best_by_hand(
+  order: Order,
+  steak: Steak,
+  heat: Heat,
+  left: Int,
+  turns: Int,
+  free: [Heat],
+) -> Int {
+  var best = -5
+  for idle in 0..=left {
+    then = steak.cooked(heat, idle)
+    if best == order.tip or order.miss(then) > 10 { break }
+    best = max(best, order.earnings(then))
+    if turns > 0 {
+      turned = then.turned().cooked(heat, 2)
+      best = max(best, best_by_hand(order, turned, heat, left - idle - 2, turns - 1, free))
+    }
+
+    for to in free {
+      best = max(best, best_by_hand(order, then.cooked(to, 3), to, left - idle - 3, turns, []))
+    }
+  }
+
+  best
+}
+
+// Whether the player has this steak, and could earn less by it after a second's wait.
+pub fn loses_by_waiting(kitchen: Kitchen, id: OrderId) -> Bool {
+  on = kitchen.steak_of(:player, id) else return false
+  order = kitchen.orders[id]
+  heat = on.patch.heat
+  left = order.due - kitchen.now()
+  var free = Patch.all.filter(patch => kitchen.is_free(patch)).map(patch => patch.heat)
+  free.dedup()
+  best_by_hand(order, on.steak.cooked(heat, 1), heat, left - 1, 1, free)
+    < best_by_hand(order, on.steak, heat, left, 1, free)
 }

@@ -1,6 +1,6 @@
 import random
 import ./command
-import ./fixtures { after, kitchen_with, meddle, medium }
+import ./fixtures { after, kitchen_with, loses_by_waiting, meddle, medium }
 import ./kitchen { order_ids }
 import ./orders { Grade, Order, OrderId, deal }
 
@@ -131,6 +131,50 @@ test "a plain wait passes no second in which a line would say NOW" (seed: Int) {
     for _ in 1..game.kitchen.now() - watched.kitchen.now() {
       _ = watched.play(:wait(1))
       expect not says_now(watched)
+    }
+  }
+}
+
+// The player's steaks that aren't booked.
+fn unbooked(game: Game) -> List<OrderId> {
+  order_ids.filter(id => {
+    game.kitchen.steak_of(:player, id) is not none and not is_booked(game.timetable, id)
+  })
+}
+
+// A player who keeps one unbooked steak on the grill, and often misses its cues.
+fn neglect(edit game: Game, edit rng: random.Rng) {
+  id = rng.below(12)
+  patch = Patch.all[rng.below(5)]
+  _ = match (unbooked(game).first(), rng.below(8)) {
+    (none, 1..=7) => game.play(:start(id, patch))
+    (some(mine), 1) => game.play(:turn(mine))
+    (_, 2) => game.book_anywhere(id)
+    else => game.play(:wait(1 + rng.below(8)))
+  } catch _ {
+    return
+  }
+}
+
+// An evening of three orders, which are often due too soon for a cool patch.
+fn short_evening(edit rng: random.Rng) -> Game {
+  orders = deal(rng.below(1000))[..3].map(order => Order { ..order, due: 27 + rng.below(50) })
+  Game.new(kitchen_with(orders))
+}
+
+test "nor one after which an unbooked steak could earn less" (seed: Int) {
+  var rng = random.new(seed)
+  for _ in 0..5 {
+    var game = short_evening(edit rng)
+    while not game.kitchen.is_over() {
+      var waited = copy game, watched = copy game
+      _ = waited.stand_by()
+      for _ in 1..waited.kitchen.now() - game.kitchen.now() {
+        _ = watched.play(:wait(1))
+        expect not unbooked(watched).any(id => loses_by_waiting(watched.kitchen, id))
+      }
+
+      neglect(edit game, edit rng)
     }
   }
 }
