@@ -1,5 +1,6 @@
 // What a steak needs from its cook, so that the player can think about the schedule and not the
 // sums.
+import ./chances { is_last_chance }
 import ./grill { Heat, Patch, Steak }
 import ./kitchen { Cook, Grilling, Kitchen, order_ids, seconds_for }
 import ./orders { Order, OrderId, Wish }
@@ -195,21 +196,6 @@ pub fn is_needed(kitchen: Kitchen, cook: Cook, booked: [OrderId] = []) -> Bool {
         and kitchen.steak_of(cook, id) is some(on)
         and (is_calling(kitchen.orders[id], on, kitchen.now()) or is_last_chance(kitchen, id, on))
     })
-}
-
-// Whether the best that the steak can do, where it lies or on a free patch, is worse in a second.
-fn is_last_chance(kitchen: Kitchen, id: OrderId, on: Grilling) -> Bool {
-  order = kitchen.orders[id]
-  heat = on.patch.heat
-  left = order.due - kitchen.now()
-  var at_once = fined, later = fined
-  for patch in Patch.all {
-    if patch != on.patch and not kitchen.is_free(patch) { continue }
-    at_once = min(at_once, fewest_flaws(order, on.steak, heat, patch.heat, left))
-    later = min(later, fewest_flaws(order, on.steak.cooked(heat, 1), heat, patch.heat, left - 1))
-  }
-
-  later > at_once
 }
 
 fn is_calling(order: Order, on: Grilling, now: Int) -> Bool {

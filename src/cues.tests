@@ -1,7 +1,6 @@
 import random
 import ./fixtures { after, kitchen_with, loses_by_waiting, meddle, medium }
 import ./grill { Patch }
-import ./kitchen { Action }
 import ./orders { Grade, Wish, deal }
 
 fn lying(patch: Patch, steak: Steak = Steak {}) -> Grilling {
@@ -158,19 +157,6 @@ test "a cook who isn't called can wait a second, and no steak of theirs is worth
 
     // They mostly wait, so that each has few steaks and those run short of time.
     kitchen.act(if rng.below(8) == 0 { meddle(kitchen, edit rng) } else { :wait(1) })
-  }
-}
-
-test "a steak's last chances are just the seconds after which it could earn less" (seed: Int) {
-  var rng = random.new(seed), patches = copy Patch.all[..]
-  rng.shuffle(edit patches)
-  order = Order { ..deal(seed)[0], due: 27 + rng.below(60) }
-  rivals = Order { ..medium, due: 20 + rng.below(80) }
-  opening: List<Action> = [:start(0, patches[0]), :start(1, patches[1]), :wait(1), :wait(999)]
-  var kitchen = after(kitchen_with([order, rivals]), opening)
-  while kitchen.steak_of(:player, 0) is some(on) {
-    expect is_last_chance(kitchen, 0, on) == loses_by_waiting(kitchen, 0)
-    kitchen.act(if rng.below(30) == 0 { meddle(kitchen, edit rng) } else { :wait(1) })
   }
 }
 

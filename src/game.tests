@@ -167,14 +167,17 @@ test "nor one after which an unbooked steak could earn less" (seed: Int) {
   for _ in 0..5 {
     var game = short_evening(edit rng)
     while not game.kitchen.is_over() {
-      var waited = copy game, watched = copy game
-      _ = waited.stand_by()
-      for _ in 1..waited.kitchen.now() - game.kitchen.now() {
+      if rng.below(2) == 0 or unbooked(game).is_empty() {
+        neglect(edit game, edit rng)
+        continue
+      }
+
+      var watched = copy game
+      _ = game.stand_by()
+      for _ in 1..game.kitchen.now() - watched.kitchen.now() {
         _ = watched.play(:wait(1))
         expect not unbooked(watched).any(id => loses_by_waiting(watched.kitchen, id))
       }
-
-      neglect(edit game, edit rng)
     }
   }
 }

@@ -31,8 +31,13 @@ pub fn Timing.is_sooner(self, other: Timing) -> Bool { @rank() < other.rank() }
 
 fn Timing.rank(self) -> (Int, Int, Int) { (@move_at else -1, @rest_at, @turn_at else -1) }
 
-const move_seconds = seconds_for(:move(0, :a))
-const turn_seconds = seconds_for(:turn(0))
+pub const move_seconds = seconds_for(:move(0, :a))
+pub const turn_seconds = seconds_for(:turn(0))
+
+// Whether a turn in this second would overlap the move.
+pub fn Timing.is_moving_during_turn(self, turn_at: Int) -> Bool {
+  @move_at is some(at) and at - turn_seconds < turn_at < at + move_seconds
+}
 
 // Every timing that earns the full tip on the player's steak, if it may be moved to `finish` from
 // the second `free_from` on. The soonest is listed first.
@@ -120,7 +125,7 @@ fn with_each_turn(kitchen: Kitchen, unturned: Timing, steak: Steak) -> List<Timi
           and pays(outlook_of(kitchen, :player), timing))
     }
 
-    if unturned.move_at is some(at) and at - turn_seconds < turn_at < at + move_seconds { continue }
+    if unturned.is_moving_during_turn(turn_at) { continue }
     timing = Timing { ..unturned, turn_at }
     if timing.served(steak, kitchen.now()).is_even() { timings.push(timing) }
   }
@@ -129,8 +134,12 @@ fn with_each_turn(kitchen: Kitchen, unturned: Timing, steak: Steak) -> List<Timi
 }
 
 // The steak, which is like this at `now`, as it will be when it's rested.
-fn Timing.served(self, steak: Steak, now: Int) -> Steak {
+pub fn Timing.served(self, steak: Steak, now: Int) -> Steak {
   proved require steak.age() <= now <= (@turn_at else now) <= @rest_at
+
+  claim every heat: Heat {
+    result.seconds_at(heat) == steak.seconds_at(heat) + seconds_on(self, heat, now, @rest_at)
+  }
 
   turn_at = @turn_at else return @cooked(steak, now, @rest_at)
   @cooked(@cooked(steak, now, turn_at).turned(), turn_at, @rest_at)
