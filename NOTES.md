@@ -12,7 +12,7 @@
 6. A command that's refused costs me nothing.
 7. The game always ends.
 8. A slow steak that I turn once, as cued and before its down side passes half, isn't lopsided if I serve it underdone for a tip, or in its first second in range, wherever I've moved it.
-9. A plain `wait` never passes a second in which one of my lines would say NOW.
+9. A plain `wait` never passes a second in which one of my lines would say NOW, or an unbooked steak's last chance.
 10. The board never shows Remy moving to a patch where my steak, left alone, would still be.
 11. If I type only `go`, and Remy takes no patch that my schedule moves to, every booked steak earns its full tip.
 12. I'm told that something doesn't fit only when no schedule works.
@@ -30,7 +30,8 @@ SPEC.md is a short brief, so the numbers in the game are ours.
 - A steak that's still on the grill after its due second is binned, which frees its patch.
 - A halved tip is rounded down. Level tips are a draw.
 - The game ends when no order is open or on the grill.
-- A wait is from 1 to 999 seconds, and one with a number isn't cut short. A plain one lasts at least a second, even if a line already says NOW. It ends when a line says NOW, a steak is due, a patch comes free, a patch that a steak needs is free, or it's a steak's last second to keep its best tip by staying or moving. A booked steak ends it only when its line says NOW or its booking is lost.
+- A wait is from 1 to 999 seconds, and one with a number isn't cut short. A plain one lasts at least a second, even if a line already says NOW. It ends when a line says NOW, a steak is due, a patch comes free, a patch that a steak needs is free, or it's a steak's last chance. A booked steak ends it only when its line says NOW or its booking is lost.
+- An unbooked steak's *best tip* is the most that it could earn with my hands free, by one turn at most and one move at most, to a patch that's free now. The steps may come at any seconds, one after another, and lopsidedness counts. Its *last chance* is a second after which, left alone and with the same patches free, its best tip would be less.
 - A steak is *slow* if it won't reach its range where it lies by its due second. Its *half* is half of its range's low end.
   - It's cued to turn only while its upper side has less than half minus 4, and never for a second later than two before it's due.
   - The cue gives the seconds in which its down side has from half minus 4 to half, if it stays put. Past half, and up to half plus 9, it's `too slow here: turn NOW`.

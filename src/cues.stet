@@ -188,6 +188,12 @@ pub fn depends_on(kitchen: Kitchen, cook: Cook, patch: Patch) -> Bool {
 // Whether the cook should be turning, moving or resting one of their steaks in this second. Those
 // that are `booked` go by their schedule, and not by cues.
 pub fn is_needed(kitchen: Kitchen, cook: Cook, booked: [OrderId] = []) -> Bool {
+  claim every id: OrderId {
+    if not booked.has(id) and kitchen.steak_of(cook, id) is some(on) {
+      result or not is_last_chance(kitchen, id, on)
+    }
+  }
+
   Patch.all.any(patch => {
     kitchen.is_free(patch) and steaks_needing(kitchen, cook, patch).any(id => not booked.has(id))
   })

@@ -4,6 +4,7 @@ import ./bookings {
   Booking, Objection, bookings_after, bookings_in, can_work, is_for, is_in_number_order,
   with_booking,
 }
+import ./chances
 import ./computer { Computer }
 import ./cues
 import ./grill { Patch, is_in_letter_order }
@@ -285,8 +286,14 @@ pub fn Game.stand_by(edit self) -> List<Text> {
     if is_newly_claimed(old @kitchen, @kitchen, id) or (old self).is_assured(id) { @is_assured(id) }
   }
 
+  // After its first second, it never waits through an unbooked steak's last chance.
+  claim before Game.play(game, _, _) {
+    game.kitchen.now() == (old @kitchen).now() or not game.has_last_chance()
+  }
+
   var events = List<Text>()
   loop {
+    invariant @kitchen.now() == (old @kitchen).now() or not @has_last_chance()
     invariant every id: OrderId {
       if is_newly_claimed(old @kitchen, @kitchen, id) or (old self).is_assured(id) {
         @is_assured(id)
@@ -320,6 +327,8 @@ pub fn Game.go(edit self) -> List<Text> {
 }
 
 fn Game.is_player_needed(self) -> Bool {
+  claim result or not @has_last_chance()
+
   @due_step() is not none or cues.is_needed(@kitchen, :player, @timetable.map(timing => timing.id))
 }
 

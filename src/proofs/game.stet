@@ -1,5 +1,13 @@
-// The terms for the claims about a `book` that names no patch.
+// The terms for the claims about a plain wait, and a `book` that names no patch.
 part of game
+
+spec fn Game.has_last_chance(self) -> Bool {
+  any id: OrderId {
+    not is_booked(@timetable, id)
+      and @kitchen.steak_of(:player, id) is some(on)
+      and chances.is_last_chance(@kitchen, id, on)
+  }
+}
 
 // The game and the events once the player has named the patch.
 fn after_book(take game: Game, id: OrderId, patch: Patch) -> (Game, List<Text>) {
