@@ -218,6 +218,27 @@ test "and in the last that they earn half of it" with scenarios {
   })
 }
 
+test "an overdone steak is turned first, if that earns more" with scenarios {
+  with_tool(() => {
+    expect told("claim 11 b, wait, turn 11, wait, wait 5, turn 11, rest 11", seed: 3011)[6..] == [
+      "30 > overdone: turn NOW",
+      "[ 30] You turn #11.",
+      "32 > overdone: rest NOW",
+      "[ 32] You rest #11 at 64: overdone. Tip: $5 of $10.",
+    ]
+  })
+}
+
+test "or left until it's even" with scenarios {
+  with_tool(() => {
+    expect told("wait 18, claim 1 b, wait 7, turn 1, wait 5, wait, rest 1", seed: 362)[6..] == [
+      "38 > overdone: rest at 39; needs 6s more on hot",
+      "39 > overdone: rest NOW; needs 6s more on hot",
+      "[ 39] You rest #1 at 42: overdone, not seared. Tip: $4 of $17.",
+    ]
+  })
+}
+
 test "dropping a booking loses another that counted on its patch" with scenarios {
   with_tool(() => {
     expect told("book 3 a, book 12 e a, drop 3, drop 12", seed: 0) == [
