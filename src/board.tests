@@ -1,6 +1,7 @@
-import ./fixtures { after, kitchen_with, medium }
+import random
+import ./fixtures { after, best_by_hand, kitchen_with, medium }
 import ./grill { Side }
-import ./orders { Grade }
+import ./orders { Grade, deal }
 
 test "the board shows both cooks' steaks, the computer's plans and the open orders" {
   orders = [
@@ -115,6 +116,45 @@ test "a slow steak's line is the model's, for any down side and any time left" {
         order = Order { grade, due: 100 + left, tip: 16 }
         expect advice(order, on, 100) == slow_line(grade.low, rate, down, up, left)
       }
+    }
+  }
+}
+
+// What an overdone steak earns if the player acts on each NOW, and otherwise waits.
+fn earned_as_advised(order: Order, on: Grilling, now: Int) -> Int {
+  if now > order.due { return -5 }
+  line = advice(order, on, now)
+  if line.contains("rest NOW") { return order.earnings(on.steak) }
+  (steak, seconds) = if line.contains("turn NOW") { (on.steak.turned(), 2) } else { (on.steak, 1) }
+  later = Grilling { ..on, steak: steak.cooked(on.patch.heat, seconds) }
+  earned_as_advised(order, later, now + seconds)
+}
+
+// A plain model of the line for an overdone steak in second 100, without its wish.
+fn overdone_line(order: Order, on: Grilling, best: Int) -> Text {
+  for at in 100..=order.due {
+    if order.earnings(on.steak.cooked(on.patch.heat, at - 100)) == best {
+      return if at == 100 { "> overdone: rest NOW" } else { "> overdone: rest at {at}" }
+    }
+  }
+
+  "> overdone: turn NOW"
+}
+
+test "an overdone steak's line earns all that any number of turns could where it lies" (seed: Int) {
+  var rng = random.new(seed)
+  for dealt in deal(seed) {
+    for _ in 0..200 {
+      // It's often a few seconds from being even, having its wish, being sent back or being due.
+      order = Order { ..dealt, due: 100 + rng.below(12) }
+      down = Side { hot: rng.below(7), warm: rng.below(20) }
+      up = Side { cool: rng.below(16), warm: rng.below(20) }
+      on = Grilling { cook: :player, patch: Patch.all[rng.below(5)], steak: Steak { down, up } }
+      if order.miss(on.steak) <= 0 { continue }
+
+      best = best_by_hand(order, on.steak, on.patch.heat, order.due - 100, 5, [])
+      expect earned_as_advised(order, on, 100) == best
+      expect advice(order, on, 100).cut(';').0 == overdone_line(order, on, best)
     }
   }
 }
