@@ -37,6 +37,7 @@ SPEC.md is a short brief, so the numbers in the game are ours.
   - The cue gives the seconds in which its down side has from half minus 4 to half, if it stays put. Past half, and up to half plus 9, it's `too slow here: turn NOW`.
   - In its due second, if resting it would earn a tip, its line is `underdone: rest NOW`.
   - Otherwise its line is `too slow on this patch`. An unmet wish follows any of these.
+- An overdone steak's line leads to the most that it can earn where it lies. If that takes a turn, it's `overdone: turn NOW`. Otherwise it gives the first second that earns the most, as in `overdone: rest at 39`, so one that will be sent back anyway says `overdone: rest NOW`. An unmet wish follows any of these.
 - An empty line shows the board again. `quit` or the end of the input leaves the game with no winner, and exits with 0.
 - A steak needs the heat of its wish while it could still have that and its grade. Otherwise it needs a heat that would get it to its grade in time, and earn more than staying put.
 - The computer hogs a patch only when one of the player's steaks on the grill needs it, that leaves no patch of that heat free, and its own schedule still earns every tip. It doesn't leave one such patch to hog another.

@@ -85,7 +85,8 @@ fn advice(order: Order, on: Grilling, now: Int) -> Text {
     :turn(window) => "turn {when(window, now)}"
     :rest(window) => "rest {when(window, now)}"
     :rest_lopsided(window) => "lopsided: rest {when(window, now)}"
-    :overdone => "overdone: rest NOW"
+    :turn_overdone => "overdone: turn NOW"
+    :rest_overdone(window) => "overdone: rest {when(window, now)}"
     :turn_slow(window) => "too slow here: turn {when(window, now)}"
     :underdone => "underdone: rest NOW"
     :too_slow => "too slow on this patch"

@@ -13,7 +13,8 @@ pub type Cue =
   | turn(Window)
   | rest(Window)
   | rest_lopsided(Window)  // It's too late to even it out.
-  | overdone
+  | turn_overdone          // A turn now earns more than leaving it would.
+  | rest_overdone(Window)
   // These three are for a slow steak, one that won't reach its grade here before it's due.
   | turn_slow(Window)
   | underdone  // It's due now, and would still earn something.
@@ -30,7 +31,7 @@ pub fn cue(order: Order, on: Grilling, now: Int) -> Cue {
   }
 
   heat = on.patch.heat
-  if order.miss(on.steak) > 0 { return :overdone }
+  if order.miss(on.steak) > 0 { return overdone_cue(order, on, now) }
   ripe = ripe_window(order, on.steak, heat, now) else return slow_cue(order, on, now)
   if rest_window(ripe, on.steak, heat, now, now) is some(window) { return :rest(window) }
 
@@ -56,6 +57,28 @@ spec fn comes_out_even(order: Order, up: Int) -> Bool {
       }
     }
   }
+}
+
+// Leads to the most that the steak can earn here. It has too little cooking left for a turn to
+// overshoot, so none does better than one that's made at once.
+fn overdone_cue(order: Order, on: Grilling, now: Int) -> Cue {
+  proved require 0 <= now <= order.due
+
+  var best = order.earnings(on.steak), rest_at = now
+  for at in now + 1..=order.due {
+    tip = order.earnings(on.steak.cooked(on.patch.heat, at - now))
+    if tip > best {
+      best = tip
+      rest_at = at
+    }
+  }
+
+  for at in now + seconds_for(:turn(0))..=order.due {
+    tip = order.earnings(on.steak.turned().cooked(on.patch.heat, at - now))
+    if tip > best { return :turn_overdone }
+  }
+
+  :rest_overdone(Window { from: rest_at, to: rest_at })
 }
 
 // A slow steak is best turned when its down side is at most this far short of half its grade.
@@ -206,9 +229,12 @@ pub fn is_needed(kitchen: Kitchen, cook: Cook, booked: [OrderId] = []) -> Bool {
 
 fn is_calling(order: Order, on: Grilling, now: Int) -> Bool {
   match cue(order, on, now) {
-    :turn(window) | :turn_slow(window) | :rest(window) | :rest_lopsided(window) =>
-      window.from == now
-    :overdone | :underdone => true
+    :turn(window)
+      | :turn_slow(window)
+      | :rest(window)
+      | :rest_lopsided(window)
+      | :rest_overdone(window) => window.from == now
+    :turn_overdone | :underdone => true
     :too_slow => now == order.due
   }
 }

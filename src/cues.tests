@@ -13,7 +13,8 @@ test "the cues for a medium steak on a warm patch" {
   expect cue(medium, lying(:b, half), 13) == :rest(Window { from: 25, to: 29 })
   forgotten = Steak {}.cooked(:warm, 20)
   expect cue(medium, lying(:b, forgotten), 20) == :rest_lopsided(Window { from: 25, to: 29 })
-  expect cue(medium, lying(:b, Steak {}.cooked(:warm, 30)), 30) == :overdone
+  expect cue(medium, lying(:b, Steak {}.cooked(:warm, 30)), 30)
+    == :rest_overdone(Window { from: 30, to: 30 })
   expect cue(medium, lying(:b), 36) == :turn_slow(Window { from: 47, to: 48 })
   expect cue(medium, lying(:b), 48) == :too_slow
 }
