@@ -463,6 +463,50 @@ test "typing only go earns every booked tip, unless Remy takes a patch that's to
   }
 }
 
+// Whether an unbooked steak is due, or its line says NOW, in any of the next seconds if both cooks
+// only wait.
+fn would_call(game: Game, seconds: Int) -> Bool {
+  var kitchen = copy game.kitchen
+  while kitchen.now() < game.kitchen.now() + seconds and not kitchen.is_over() {
+    lines = board.draw(kitchen, [], game.timetable)
+    if lines.any(line => line.contains("NOW") and not line.contains("booked:")) { return true }
+    if unbooked(game).any(id => kitchen.orders[id].due == kitchen.now()) { return true }
+    kitchen.act(:wait(1))
+  }
+
+  false
+}
+
+// Compares `go` with a plain wait and a step by hand.
+fn check_go(edit game: Game) {
+  var by_hand = copy game, events = List<Text>(), step = game.due_step()
+  if step is none {
+    events = by_hand.stand_by()
+    step = by_hand.due_step()
+    booked = by_hand.timetable.map(timing => timing.id)
+    if cues.is_needed(by_hand.kitchen, :player, booked) { step = none }
+    if step is some(due) and would_call(by_hand, seconds_for(due)) { step = none }
+  }
+
+  if step is some(due) { events.append(by_hand.play(due)) }
+  expect game.go() == events
+  expect game == by_hand
+}
+
+test "a go that has waited takes its step just when no unbooked steak would call during it" (
+  seed: Int,
+) {
+  var game = Game.new(Kitchen.new(deal(seed))), rng = random.new(seed)
+  while not game.kitchen.is_over() {
+    if game.timetable.is_empty() or rng.below(5) == 0 {
+      neglect(edit game, edit rng)
+      _ = game.book_anywhere(rng.below(12)) catch _ { continue }
+    } else {
+      check_go(edit game)
+    }
+  }
+}
+
 // Reads the player's action off a line such as "[ 15] You move #2 to B.", with its second.
 fn own_deed_in(event: Str) -> (Int, Action)? {
   words = event[6..].trim_suffix(".").words().list()
