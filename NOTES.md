@@ -18,6 +18,7 @@
 12. I'm told that something doesn't fit only when no schedule works.
 13. Booking bends no rule: the evening goes just as if I'd typed the same claims, steps and waits by hand.
 14. When `book 3` is accepted, the evening goes just as if I'd named what it chose.
+15. A `go` that has waited never takes a step during which an unbooked steak of mine says NOW or is due.
 
 ## Other rules
 SPEC.md is a short brief, so the numbers in the game are ours.
@@ -53,6 +54,8 @@ SPEC.md is a short brief, so the numbers in the game are ours.
   - Any other order gets `#3 isn't an open order.`
 - `fit` lists just what `book` would accept, with a line for each starting patch that has a finish. My own steak starts where it lies. Any other order that isn't open is refused as by `claim`.
 - `go` does the step that's due now. If none is, it waits as a plain `wait` does, and then does a step only if one is due. With no bookings it's refused.
+  - Once it has waited, it stops short of the step if an unbooked steak of mine would have ended that wait in the same second, or, left alone, would be due or say NOW in any second that the step takes. A turn at 16 takes 16 and 17.
+  - A patch that comes free or a booking that's lost, in the step's own second, isn't in itself a reason to stop short.
 - Only claims, steps and waits cost seconds. `book`, `drop` and `go` end with one board, unless they're refused. `fit` prints none.
 - In a schedule, each booked steak gets one move if it isn't on its finishing patch, one turn at most, and a rest. Turns that it has already had don't count.
 - A schedule *works* if, with Remy doing nothing more, I could take each step in its second, and every booked steak would earn its full tip. Remy's steaks and my unbooked ones only hold their patches, through their due seconds.

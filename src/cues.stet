@@ -2,7 +2,7 @@
 // sums.
 import ./chances { is_last_chance }
 import ./grill { Heat, Patch, Steak }
-import ./kitchen { Cook, Grilling, Kitchen, order_ids, seconds_for }
+import ./kitchen { Cook, Grilling, Kitchen, Pause, order_ids, seconds_for }
 import ./orders { Order, OrderId, Wish }
 
 // A run of seconds, including both ends.
@@ -223,18 +223,40 @@ pub fn is_needed(kitchen: Kitchen, cook: Cook, booked: [OrderId] = []) -> Bool {
     or order_ids.any(id => {
       not booked.has(id)
         and kitchen.steak_of(cook, id) is some(on)
-        and (is_calling(kitchen.orders[id], on, kitchen.now()) or is_last_chance(kitchen, id, on))
+        and (calls_within(kitchen.orders[id], on, kitchen.now(), 1)
+          or is_last_chance(kitchen, id, on))
     })
 }
 
-fn is_calling(order: Order, on: Grilling, now: Int) -> Bool {
+// Whether the steak, left alone, is due or says NOW in any of the `seconds` from `now` on.
+pub fn calls_within(order: Order, on: Grilling, now: Int, seconds: Pause) -> Bool {
+  proved require on.steak.age() <= now <= order.due
+
+  claim result
+    or (now + seconds <= order.due
+      and every delay in 0..seconds { not says_now(order, left_alone(on, delay), now + delay) })
+
+  if order.due < now + seconds { return true }
+  for delay in 0..seconds {
+    if says_now(order, left_alone(on, delay), now + delay) { return true }
+  }
+
+  false
+}
+
+fn left_alone(on: Grilling, seconds: Size) -> Grilling {
+  proved require on.steak.age() + seconds <= 1000
+
+  Grilling { ..on, steak: on.steak.cooked(on.patch.heat, seconds) }
+}
+
+fn says_now(order: Order, on: Grilling, now: Int) -> Bool {
+  proved require 0 <= now <= order.due
+
   match cue(order, on, now) {
-    :turn(window)
-      | :turn_slow(window)
-      | :rest(window)
-      | :rest_lopsided(window)
-      | :rest_overdone(window) => window.from == now
+    :turn(window) | :turn_slow(window) => window.from == now
+    :rest(window) | :rest_lopsided(window) | :rest_overdone(window) => window.from == now
     :turn_overdone | :underdone => true
-    :too_slow => now == order.due
+    :too_slow => false
   }
 }

@@ -8,7 +8,7 @@ import ./chances
 import ./computer { Computer }
 import ./cues
 import ./grill { Patch, is_in_letter_order }
-import ./kitchen { Action, Kitchen, Refusal, is_next, seconds_for }
+import ./kitchen { Action, Kitchen, Refusal, is_next, order_ids, seconds_for }
 import ./orders { OrderId }
 import ./outlook { outlook_of }
 import ./story
@@ -286,7 +286,8 @@ pub fn Game.stand_by(edit self) -> List<Text> {
     if is_newly_claimed(old @kitchen, @kitchen, id) or (old self).is_assured(id) { @is_assured(id) }
   }
 
-  // After its first second, it never waits through an unbooked steak's last chance.
+  // It only waits, and after its first second, never through an unbooked steak's last chance.
+  claim before Game.play(_, action, _) { action == :wait(1) }
   claim before Game.play(game, _, _) {
     game.kitchen.now() == (old @kitchen).now() or not game.has_last_chance()
   }
@@ -313,24 +314,43 @@ pub fn Game.stand_by(edit self) -> List<Text> {
   }
 }
 
-// Takes the booked step that's due, after a plain wait if none is yet. The wait may end sooner.
+// Takes the booked step that's due, after a plain wait if none is yet. The wait may end sooner, and
+// an unbooked steak may keep it from going on to the step.
 pub fn Game.go(edit self) -> List<Text> {
   // No step of the schedule is ever refused.
   claim fails == (old @timetable).is_empty()
   claim if fails { self == old self }
 
+  // Once it has waited, it takes no step during which an unbooked steak is due or says NOW.
+  claim before Game.play(game, action, _) {
+    action is :wait(_) or game == old self or game.is_quiet_during(action)
+  }
+
   if @timetable.is_empty() { fail Objection.nothing_booked }
-  var events = List<Text>()
-  if @due_step() is none { events = @stand_by() }
-  if @due_step() is some(step) { events.append(@play(step)) }
+  if @due_step() is some(step) { return @play(step) }
+  var events = @stand_by()
+  if @due_step() is some(step) and not @would_neglect(step) { events.append(@play(step)) }
   events
+}
+
+// Whether an unbooked steak needs the player now, or would be due or say NOW during the step.
+fn Game.would_neglect(self, step: Action) -> Bool {
+  claim result or @is_quiet_during(step)
+
+  cues.is_needed(@kitchen, :player, @booked_ids()) or order_ids.any(id => {
+    not is_booked(@timetable, id)
+      and @kitchen.steak_of(:player, id) is some(on)
+      and cues.calls_within(@kitchen.orders[id], on, @kitchen.now(), seconds_for(step))
+  })
 }
 
 fn Game.is_player_needed(self) -> Bool {
   claim result or not @has_last_chance()
 
-  @due_step() is not none or cues.is_needed(@kitchen, :player, @timetable.map(timing => timing.id))
+  @due_step() is not none or cues.is_needed(@kitchen, :player, @booked_ids())
 }
+
+fn Game.booked_ids(self) -> List<OrderId> { @timetable.map(timing => timing.id) }
 
 fn Game.due_step(self) -> Action? {
   claim if result is some(step) { @kitchen.refusal(step) is none }

@@ -1,4 +1,4 @@
-// The terms for the claims about a plain wait, and a `book` that names no patch.
+// The terms for the claims about a plain wait, `go`, and a `book` that names no patch.
 part of game
 
 spec fn Game.has_last_chance(self) -> Bool {
@@ -6,6 +6,15 @@ spec fn Game.has_last_chance(self) -> Bool {
     not is_booked(@timetable, id)
       and @kitchen.steak_of(:player, id) is some(on)
       and chances.is_last_chance(@kitchen, id, on)
+  }
+}
+
+// Whether no unbooked steak, left alone, is due or says NOW in any second that the action takes.
+spec fn Game.is_quiet_during(self, action: Action) -> Bool {
+  every id: OrderId {
+    if not is_booked(@timetable, id) and @kitchen.steak_of(:player, id) is some(on) {
+      not cues.calls_within(@kitchen.orders[id], on, @kitchen.now(), seconds_for(action))
+    }
   }
 }
 
