@@ -457,6 +457,22 @@ fn plays_like(commands: Str, others: Str, seed: Int) -> Bool {
   played(commands.replace(", ", "\n"), seed) == played(others.replace(", ", "\n"), seed)
 }
 
+test "book takes two patches for the player's steak, if it lies on the first" with scenarios {
+  commands = "claim 12 a, fit 12, book 12 b c, book 12 a d, book 12 a c, book 12 a a"
+  with_tool(() => {
+    expect told(commands, seed: 6)[2..] == [
+      "#12: start on A, finish on A/B/C/E",
+      "#12 isn't an open order.",
+      "#12 doesn't fit that way.",
+      "6 > booked: move to C NOW, turn at 12, rest at 32",
+      "6 > booked: turn at 11, rest at 24",
+    ]
+    for patch in ["a", "b", "c", "d", "e"] {
+      expect plays_like("c 12 a, book 12 a {patch}, go", "c 12 a, book 12 {patch}, go", 6)
+    }
+  })
+}
+
 test "book with no patch claims the first free one that's accepted" with scenarios {
   with_tool(() => {
     expect plays_like("book 12, book 9, go, go, go, go", "book 12 a, book 9 b, go, go, go, go", 6)
