@@ -161,6 +161,9 @@ pub fn Game.book(edit self, id: OrderId, patch: Patch, finish: Patch?) -> List<T
     fails Refusal
   }
 
+  // The pairs of patches that it accepts are just those that `fit` lists.
+  claim if finish is some(named) { succeeds == (old self).has_way(id, patch, named) }
+
   claim if fails { self == old self }
   claim if is_mine { @kitchen == before and @computer == old @computer }
 
