@@ -48,7 +48,7 @@ SPEC.md is a short brief, so the numbers in the game are ours.
 - The computer may keep a steak that it has given up on until it's binned, since it often saves one later.
 
 ### Bookings
-- `book 3 d` for a steak of mine replaces any earlier booking for it. Every other `book` that names a patch is a claim, and can first be refused as `claim` would be. Any `book` is refused unless a schedule works for it and all my other bookings.
+- `book 3 d` for a steak of mine replaces any earlier booking for it. If that steak lies on A, `book 3 a d` does just the same, refusals included. Every other `book` that names a patch is a claim, and can first be refused as `claim` would be. Any `book` is refused unless a schedule works for it and all my other bookings.
 - `book 3` takes the first patch for which `book 3 a` would be accepted, and prints just what that would. An open order tries the free patches from A to E. A steak of mine, booked or not, tries the patch where it lies, and then the others from A to E.
   - It says `#3 doesn't fit.` just when `fit 3` would. An open order that fits only with a move is refused in other words, as above.
   - Any other order gets `#3 isn't an open order.`

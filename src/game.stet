@@ -145,11 +145,11 @@ fn replan(edit timetable: Timetable, kitchen: Kitchen, wanted: [Booking]) -> Lis
 
 fn is_booked(timetable: Timetable, id: OrderId) -> Bool { timetable.any(timing => timing.id == id) }
 
-// Claims an order for the patch and books it. With no `finish`, it's to finish on that patch, and
-// may be a steak that the player already has.
+// Claims an order for the patch and books it. With no `finish`, it's to finish on that patch. It
+// may be a steak that the player already has, if there's no `finish` or it lies on the patch.
 pub fn Game.book(edit self, id: OrderId, patch: Patch, finish: Patch?) -> List<Text> {
   spec before = old @kitchen
-  spec is_mine = finish is none and before.steak_of(:player, id) is not none
+  spec is_mine = before.steak_of(:player, id) is some(on) and (finish is none or on.patch == patch)
   spec asked = with_booking(bookings_in(old @timetable), Booking { id, finish: finish else patch })
 
   // It's refused just when a claim would be, or when no schedule works, and that costs nothing.
@@ -169,7 +169,7 @@ pub fn Game.book(edit self, id: OrderId, patch: Patch, finish: Patch?) -> List<T
 
   booking = Booking { id, finish: finish else patch }
   wanted = with_booking(bookings_in(@timetable), booking)
-  if finish is none and @kitchen.steak_of(:player, id) is not none {
+  if @kitchen.steak_of(:player, id) is some(on) and (finish is none or on.patch == patch) {
     @timetable = bookings.timetable_for(@kitchen, wanted) else fail Objection.no_fit(id)
     return []
   }
