@@ -405,6 +405,25 @@ test "a second booking has to fit around the first, and may delay its steps" wit
   })
 }
 
+test "four bookings on a full grill, of which three move to another's patch" with scenarios {
+  commands = "claim 12 e, claim 11 d, claim 5 c, claim 7 b, turn 5, wait, claim 8 a, "
+    + "book 5 c, book 7 c, book 11 b, book 12 d, wait"
+  with_tool(() => {
+    expect told(commands, seed: 80458).last_items(10) == [
+      "35 > turn at 37-39",
+      "35 > booked: turn NOW, move to C at 47, rest at 53",
+      "35 > booked: turn at 37, rest at 43",
+      "35 > booked: turn at 39, move to B at 50, rest at 58",
+      "35 > booked: turn at 41, move to D at 62, rest at 72",
+      "36 > turn at 37-39",
+      "36 > booked: turn NOW, move to C at 48, rest at 53",
+      "36 > booked: turn at 38, rest at 44",
+      "36 > booked: turn at 40, move to B at 57, rest at 62",
+      "36 > booked: turn at 42, move to D at 66, rest at 74",
+    ]
+  })
+}
+
 test "a booking is lost when Remy takes its patch, and can be made again" with scenarios {
   with_tool(() => {
     expect told("book 5 d a, go, go, fit 5, book 5 a, book 5 b, go", seed: 11) == [

@@ -1,0 +1,19 @@
+#!/bin/sh
+# Plays the built program, $PROGRAM, on the crowded grills whose schedules are the hardest to find.
+set -eu
+
+# Each reply has to come within a second, and here a whole list of commands shares one. It's processor
+# time, so that a busy machine doesn't fail the test.
+play() {
+  echo "$2" | tr ',' '\n' > commands
+  (ulimit -t 1 && exec "$PROGRAM" --seed "$1" < commands > out) || {
+    echo "too slow, or failed: --seed $1: $2"
+    exit 1
+  }
+}
+
+full='claim 12 e, claim 11 d, claim 5 c, claim 7 b, turn 5, wait, claim 8 a'
+play 80458 "$full, book 5 c, book 7 c, book 11 b, book 12 d, wait"
+grep -qF '> booked: turn at 42, move to D at 66, rest at 74' out
+play 80458 "$full, book 5 c, book 11 c, book 12 d, book 8, fit 7"
+grep -qxF "#7 doesn't fit." out
