@@ -23,6 +23,38 @@ test "three steaks that can't go together are found out, however loose the other
   expect rests([loose, loose, [10, 14], [10, 14], [10, 14]]) is none
 }
 
+// Four steaks that each move to the patch of the one before. They all want one of their steps in
+// the same `seconds`, and have a dozen of their own for each of the other two.
+fn crowded(tight_step: Int, seconds: Int) -> Choices {
+  List.filled_by(4, id => {
+    options = List.filled_by(3, step => {
+      if step == tight_step {
+        List.filled_by(seconds, at => 100 * step + at)
+      } else {
+        List.filled_by(12, at => 100 * step + 20 * id + at)
+      }
+    })
+
+    options[0].flat_map(move_at => {
+      options[2].flat_map(rest_at => {
+        options[1].map(turn_at => Timing {
+          ..resting(id + 1, rest_at),
+          finish: Patch.all[id],
+          move_at,
+          turn_at,
+        })
+      })
+    })
+  })
+}
+
+// A search that tries the other steps' seconds in turn would take hours.
+test "the moves, the turns or the rests are found not to fit, however loose the other steps are" {
+  (step, length) = each((0, 3), (1, 2), (2, 4))
+  seconds = each(1..=3 * length + 2)
+  expect (soonest(crowded(step, seconds)) is not none) == (seconds > 3 * length)
+}
+
 // Tries every combination, in the order that they're listed.
 fn first_by_trial(choices: [List<Timing>], chosen: Timetable) -> Timetable? {
   timings = choices.get(chosen.size) else return chosen
