@@ -4,7 +4,9 @@ import ./kitchen { Action, Kitchen, order_ids }
 import ./needs
 import ./orders { OrderId, order_count }
 import ./outlook { outlook_of }
-import ./timetable { Choices, Timetable, beats_at, find, is_answer, soonest }
+import ./timetable {
+  Choices, Timetable, beats_at, differ_only_in_seconds, find, is_answer, soonest,
+}
 import ./timings { Timing, timings_for }
 import ./workable {
   has_step_at, has_taken_a_patch, is_a_turn_later, is_on_schedule, is_step, makes_way, pays,
@@ -169,6 +171,7 @@ fn subsets(bookings: [Booking]) -> List<List<Booking>> {
 fn choices_for(kitchen: Kitchen, bookings: [Booking]) -> Choices {
   proved require is_in_number_order(bookings)
 
+  claim differ_only_in_seconds(result)
   claim every timetable: Timetable {
     is_answer(timetable, result) == works_for(kitchen, bookings, timetable)
   }

@@ -2,7 +2,7 @@
 import ./grill { Patch }
 import ./kitchen { Action, seconds_for }
 import ./orders { Second }
-import ./timings { Timing }
+import ./timings { StepKind, Timing }
 import ./workable { is_orderly, makes_way }
 
 // The seconds from one to another, including both. `from` may be the later: see `Needs.shared`.
@@ -74,6 +74,18 @@ pub fn needs_of_all(timings: [Timing]) -> Needs {
 }
 
 pub fn clash(a: Timing, b: Timing) -> Bool { needs_of(a).clashes(needs_of(b)) }
+
+// Whether `other` needs the hands during this step of the timing, or a patch that the step takes or
+// gives up.
+pub fn is_in_the_way(other: Timing, timing: Timing, step: StepKind) -> Bool {
+  mine = needs_of(timing)
+  theirs = needs_of(other)
+  start = Int(timing.start)
+  finish = Int(timing.finish)
+  theirs.hands.any(span => span.meets(mine.hands[Int(step)]))
+    or (step == :move and mine.patches[start].meets(theirs.patches[start]))
+    or (step != :turn and mine.patches[finish].meets(theirs.patches[finish]))
+}
 
 // Two steaks' timings clash just when one of them doesn't make way for the other.
 pub proof fn a_clash_is_in_the_way(a: Timing, b: Timing) {

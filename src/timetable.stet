@@ -1,7 +1,7 @@
 // Chooses a timing for each steak, so that no two clash. Five steaks can have thousands of timings
 // each, which is far too many to try in every combination.
-import ./needs { clash, needs_of, needs_of_all }
-import ./timings { Timing }
+import ./needs { clash, is_in_the_way, needs_of, needs_of_all }
+import ./timings { StepKind, Timing }
 
 part proofs/timetable
 
@@ -30,6 +30,8 @@ pub spec fn beats_at(other: [Timing], timetable: [Timing], steak: Int) -> Bool {
 // Of the timetables with no clash, returns the one with the soonest timing for the first steak,
 // then for the second, and so on.
 pub fn soonest(take choices: Choices) -> Timetable? {
+  proved require differ_only_in_seconds(choices)
+
   claim never panics
   claim terminates
   claim if result is some(best) { is_answer(best, old choices) }
@@ -41,6 +43,7 @@ pub fn soonest(take choices: Choices) -> Timetable? {
 
   var best = try find(choices)
   for steak in 0..choices.size {
+    invariant differ_only_in_seconds(choices)
     invariant every at in 0..steak { choices[at] == [best[at]] }
     invariant every other: Timetable {
       if is_answer(other, old choices) {
@@ -59,7 +62,9 @@ pub fn soonest(take choices: Choices) -> Timetable? {
 
 // Improves on a timetable until no other is sooner for this steak.
 fn soonest_for(steak: Size, choices: Choices, take best: Timetable) -> Timetable {
-  proved require steak < choices.size and is_answer(best, choices)
+  proved require steak < choices.size
+    and is_answer(best, choices)
+    and differ_only_in_seconds(choices)
 
   claim is_answer(result, choices)
   claim every other: Timetable {
@@ -86,9 +91,17 @@ fn soonest_for(steak: Size, choices: Choices, take best: Timetable) -> Timetable
   }
 }
 
+// Divides a steak's timings by whether they have this step by the second `by_second`.
+data Split { steak: Size, step: StepKind, by_second: Int }
+
+// Choices that are still to be searched, and the split that led to them.
+data Branch { choices: Choices, split: Split? = none }
+
 // Returns any timetable with no clash. It tries the first choice for each steak, and if those
 // clash, it splits one steak's choices in two and searches each half.
 pub fn find(choices: Choices) -> Timetable? {
+  proved require differ_only_in_seconds(choices)
+
   claim never panics
   claim terminates
   claim if result is some(found) { is_answer(found, choices) }
@@ -96,21 +109,21 @@ pub fn find(choices: Choices) -> Timetable? {
     every other: Timetable { not is_answer(other, choices) }
   }
 
-  // A steak is listed in `dead_ends` once for each time that the search has been stuck on it.
-  var dead_ends = List<Int>(), pending: List<Choices> = [choices]
+  // A split is listed in `dead_ends` once for each of its halves that the search has been stuck on.
+  var dead_ends = List<Split>(), pending: List<Branch> = [Branch { choices }]
   while pending.pop() is some(next) {
-    invariant every part in pending { is_within(part, choices) }
+    invariant every part in pending { is_within(part.choices, choices) }
     invariant every other: Timetable {
       if is_answer(other, choices) {
-        any part in pending { is_answer(other, part) }
+        any part in pending { is_answer(other, part.choices) }
       }
     }
 
-    decreases pending.sum(part => most_tries(total(part)))
+    decreases pending.sum(part => most_tries(total(part.choices)))
 
-    spec size = total(next)
-    left = narrowed(next) catch stuck {
-      dead_ends.extend(stuck.steaks)
+    spec size = total(next.choices)
+    left = narrowed(next.choices) catch _ {
+      if next.split is some(split) { dead_ends.push(split) }
       continue
     }
 
@@ -118,16 +131,76 @@ pub fn find(choices: Choices) -> Timetable? {
     clashing = clashing_steaks(firsts)
     if clashing.is_empty() { return firsts }
 
-    // Splitting a steak that's no trouble would lead to the same dead ends in both halves.
-    splittable = clashing.filter(at => left[at].size > 1)
-    steak = splittable.max_by(at => dead_ends.count(each => each == at)) else continue
-    (early, late) = halves(left, steak)
+    split = best_split(left, clashing, dead_ends) else {
+      proof a_settled_clash_stays(left, firsts, clashing)
+      continue
+    }
+
+    (early, late) = halves(left, split)
     proof halves_take_fewer_tries(total(early), total(late), size)
-    pending.push(late)
-    pending.push(early)
+    pending.push(Branch { choices: late, split })
+    pending.push(Branch { choices: early, split })
   }
 
   none
+}
+
+// Splitting on a step that's no trouble would lead to the same dead ends in both halves. So this
+// prefers a step that clashes, and then the one with the most dead ends for the seconds that it
+// spans.
+fn best_split(choices: Choices, clashing: [Int], dead_ends: [Split]) -> Split? {
+  proved require every steak in clashing { 0 <= steak < choices.size and choices[steak].size > 0 }
+
+  claim if result is some(split) {
+    split.divides(choices)
+  } else {
+    every steak in clashing {
+      every step: StepKind { is_settled(choices[steak], step) }
+    }
+  }
+
+  var best: Split? = none, most = (false, 0)
+  for done, steak in clashing {
+    invariant if best is some(split) {
+      split.divides(choices)
+    } else {
+      every other in clashing[..done] {
+        every step: StepKind { is_settled(choices[other], step) }
+      }
+    }
+
+    for step in StepKind.all {
+      (by_second, spread) = midpoint(choices[steak], step) else continue
+      trouble = (
+        clashing.any(
+          other => other != steak and is_in_the_way(choices[other][0], choices[steak][0], step)
+        ),
+        100 * (1 + dead_ends.count(each => each.steak == steak and each.step == step)) / spread,
+      )
+      if best is none or trouble > most {
+        best = Split { steak, step, by_second }
+        most = trouble
+      }
+    }
+  }
+
+  best
+}
+
+// Where to split the timings on this step, and how many seconds it spans, unless they all have it
+// in the same second. Those that go without it are split off first.
+fn midpoint(timings: [Timing], step: StepKind) -> (Int, Int)? {
+  claim if result is some((second, spread)) {
+    spread > 0 and is_between(timings, step, second)
+  } else {
+    is_settled(timings, step)
+  }
+
+  seconds = timings.filter_map(timing => timing.second_of(step))
+  first = try seconds.min()
+  last = try seconds.max()
+  if timings.any(timing => timing.second_of(step) is none) { return (-1, last - first + 1) }
+  if first < last { ((first + last) / 2, last - first + 1) } else { none }
 }
 
 fn clashing_steaks(timetable: [Timing]) -> List<Int> {
@@ -141,8 +214,8 @@ fn clashing_steaks(timetable: [Timing]) -> List<Int> {
   steaks.filter(at => steaks.any(other => other != at and clash(timetable[at], timetable[other])))
 }
 
-fn halves(choices: Choices, steak: Size) -> (Choices, Choices) {
-  proved require steak < choices.size and choices[steak].size > 1
+fn halves(choices: Choices, split: Split) -> (Choices, Choices) {
+  proved require split.divides(choices)
 
   claim is_within(result.0, choices) and total(result.0) < total(choices)
   claim is_within(result.1, choices) and total(result.1) < total(choices)
@@ -150,15 +223,20 @@ fn halves(choices: Choices, steak: Size) -> (Choices, Choices) {
     if is_answer(other, choices) { is_answer(other, result.0) or is_answer(other, result.1) }
   }
 
-  timings = choices[steak]
+  timings = choices[split.steak]
   var early = copy choices, late = copy choices
-  early[steak] = copy timings[..timings.size / 2]
-  late[steak] = copy timings[timings.size / 2..]
+  early[split.steak] = timings.filter(timing => is_by(timing, split.step, split.by_second))
+  late[split.steak] = timings.filter(timing => not is_by(timing, split.step, split.by_second))
   (early, late)
 }
 
+// A step that's left out counts as coming before second 0.
+fn is_by(timing: Timing, step: StepKind, second: Int) -> Bool {
+  (timing.second_of(step) else -1) <= second
+}
+
 // The steaks have no timings left that could go together.
-data Stuck { steaks: List<Int> }
+data Stuck {}
 
 // Drops each timing that clashes with what another steak needs in any case, until there are none.
 fn narrowed(take choices: Choices) -> Choices {
@@ -174,7 +252,7 @@ fn narrowed(take choices: Choices) -> Choices {
     if is_answer(other, old choices) { succeeds and is_answer(other, result) }
   }
 
-  if choices.any(timings => timings.is_empty()) { fail Stuck { steaks: [] } }
+  if choices.any(timings => timings.is_empty()) { fail Stuck {} }
   loop {
     invariant is_narrowing(choices, old choices)
     decreases total(choices)
@@ -196,7 +274,7 @@ fn narrowed(take choices: Choices) -> Choices {
           if is_answer(other, choices) { kept.has(other[steak]) }
         }
 
-        if kept.is_empty() { fail Stuck { steaks: [rival, steak] } }
+        if kept.is_empty() { fail Stuck {} }
         if kept.size < choices[steak].size { has_dropped = true }
         choices[steak] = kept
       }

@@ -16,6 +16,16 @@ pub data Timing {
   rest_at: Second,
 }
 
+pub type StepKind = move | turn | rest
+
+pub fn Timing.second_of(self, step: StepKind) -> Second? {
+  match step {
+    :move => @move_at
+    :turn => @turn_at
+    :rest => @rest_at
+  }
+}
+
 pub fn Timing.steps(self) -> Schedule {
   claim every step: Step { result.has(step) == is_step(self, step.at, step.action) }
 

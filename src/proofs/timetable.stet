@@ -7,6 +7,55 @@ spec fn is_within(some_of: [List<Timing>], choices: [List<Timing>]) -> Bool {
   }
 }
 
+// Whether all of each steak's timings are for the same order and patches.
+pub spec fn differ_only_in_seconds(choices: [List<Timing>]) -> Bool {
+  every timings in choices {
+    every a in timings {
+      every b in timings { a.id == b.id and a.start == b.start and a.finish == b.finish }
+    }
+  }
+}
+
+spec fn is_settled(timings: [Timing], step: StepKind) -> Bool {
+  every a in timings {
+    every b in timings { a.second_of(step) == b.second_of(step) }
+  }
+}
+
+spec fn is_between(timings: [Timing], step: StepKind, second: Int) -> Bool {
+  (any timing in timings { is_by(timing, step, second) })
+    and any timing in timings { not is_by(timing, step, second) }
+}
+
+spec fn Split.divides(self, choices: [List<Timing>]) -> Bool {
+  @steak < choices.size and is_between(choices[@steak], @step, @by_second)
+}
+
+// There's no answer once the steaks that clash have no other seconds to try.
+proof fn a_settled_clash_stays(choices: [List<Timing>], firsts: [Timing], clashing: [Int]) {
+  require differ_only_in_seconds(choices), firsts.size == choices.size
+  require every at in 0..choices.size { choices[at].has(firsts[at]) }
+  require every at in clashing {
+    0 <= at < choices.size and every step: StepKind { is_settled(choices[at], step) }
+  }
+
+  require any a in clashing {
+    any b in clashing { a != b and clash(firsts[a], firsts[b]) }
+  }
+
+  claim every other: Timetable { not is_answer(other, choices) }
+
+  prove every at in clashing {
+    is_settled(choices[at], :move)
+      and is_settled(choices[at], :turn)
+      and is_settled(choices[at], :rest)
+  }
+
+  prove every at in clashing {
+    every timing in choices[at] { timing == firsts[at] }
+  }
+}
+
 spec fn total(choices: [List<Timing>]) -> Int {
   claim result >= 0
 
