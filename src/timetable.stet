@@ -171,12 +171,12 @@ fn best_split(choices: Choices, clashing: [Int], dead_ends: [Split]) -> Split? {
 
     for step in StepKind.all {
       (by_second, spread) = midpoint(choices[steak], step) else continue
-      trouble = (
-        clashing.any(
-          other => other != steak and is_in_the_way(choices[other][0], choices[steak][0], step)
-        ),
-        100 * (1 + dead_ends.count(each => each.steak == steak and each.step == step)) / spread,
-      )
+      is_clashing = clashing.any(other => {
+        other != steak and is_in_the_way(choices[other][0], choices[steak][0], step)
+      })
+
+      times_stuck = dead_ends.count(split => split.steak == steak and split.step == step)
+      trouble = (is_clashing, 100 * (1 + times_stuck) / spread)
       if best is none or trouble > most {
         best = Split { steak, step, by_second }
         most = trouble
