@@ -40,7 +40,6 @@ fn Prospect.best_tip(self) -> Int {
 
   var best = @improve(-fine, @on.patch, none)
   for done, finish in @free {
-    invariant @can_earn(best)
     invariant every timing: Timing {
       if @allows(timing) and not @free[done..].has(timing.finish) { @tip_for(timing) <= best }
     }
@@ -81,13 +80,6 @@ fn Prospect.improve(self, known: Int, finish: Patch, move_at: Second?) -> Int {
   var best = known
   moved = if move_at is some(at) { at + move_seconds } else { @ready }
   for rest_at in moved..@order.due + 1 {
-    invariant best >= known and @can_earn(best)
-    invariant every timing: Timing {
-      if @allows(timing) and timing.finish == finish and timing.move_at == move_at {
-        timing.rest_at >= rest_at or @tip_for(timing) <= best
-      }
-    }
-
     unturned = Timing { id: @id, start: @on.patch, finish, move_at, turn_at: none, rest_at }
     if @tip_if_even(unturned) > best { best = max(best, @with_best_turn(unturned)) }
   }

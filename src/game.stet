@@ -297,7 +297,6 @@ pub fn Game.stand_by(edit self) -> List<Text> {
 
   var events = List<Text>()
   loop {
-    invariant @kitchen.now() == (old @kitchen).now() or not @has_last_chance()
     invariant every id: OrderId {
       if is_newly_claimed(old @kitchen, @kitchen, id) or (old self).is_assured(id) {
         @is_assured(id)

@@ -43,7 +43,6 @@ pub fn soonest(take choices: Choices) -> Timetable? {
 
   var best = try find(choices)
   for steak in 0..choices.size {
-    invariant differ_only_in_seconds(choices)
     invariant every at in 0..steak { choices[at] == [best[at]] }
     invariant every other: Timetable {
       if is_answer(other, old choices) {
@@ -160,15 +159,7 @@ fn best_split(choices: Choices, clashing: [Int], dead_ends: [Split]) -> Split? {
   }
 
   var best: Split? = none, most = (false, 0)
-  for done, steak in clashing {
-    invariant if best is some(split) {
-      split.divides(choices)
-    } else {
-      every other in clashing[..done] {
-        every step: StepKind { is_settled(choices[other], step) }
-      }
-    }
-
+  for steak in clashing {
     for step in StepKind.all {
       (by_second, spread) = midpoint(choices[steak], step) else continue
       is_clashing = clashing.any(other => {

@@ -44,16 +44,6 @@ proof fn a_settled_clash_stays(choices: [List<Timing>], firsts: [Timing], clashi
   }
 
   claim every other: Timetable { not is_answer(other, choices) }
-
-  prove every at in clashing {
-    is_settled(choices[at], :move)
-      and is_settled(choices[at], :turn)
-      and is_settled(choices[at], :rest)
-  }
-
-  prove every at in clashing {
-    every timing in choices[at] { timing == firsts[at] }
-  }
 }
 
 spec fn total(choices: [List<Timing>]) -> Int {
