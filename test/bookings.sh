@@ -4,7 +4,7 @@ set -eu
 
 # Every order is tried with fit after every command. All 200 replies take well under a second, so
 # the limit only catches a search that has blown up.
-for command in 'book 12 e d' 'book 10 d' 'book 9 c a' 'book 8 b a' go go go go go go go \
+for command in 'book 12 e d' 'book 10 d' 'book 9 c a' 'book 8 b a' go go go go go go go go \
     'book 7 b' go go go go; do
   echo "$command"
   seq -f 'fit %g' 12
