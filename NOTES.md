@@ -1,7 +1,7 @@
 # Notes
 
 ## Open questions about the spec
-- What should `book 3` do with an open order that fits only if its steak is moved? With `--seed 6`, after `book 12 a`, no `book 6` with one patch is accepted, but `book 6 e a` is. The ticket has it try only single patches, and `#6 doesn't fit.` would break rule 12. So for now it's refused, at no cost, with `#6 fits only with a move. Type fit 6 for the ways.` It could choose both patches instead.
+- Should a `go` stop short when one booking is lost in the very second that another's step comes due? The steak was still booked during the wait, so for now the loss alone doesn't stop it. That steak does count as unbooked from then on, so `go` stops if it needs me in that second, or would be due or say NOW during the step.
 
 ## Rules that must always hold
 1. The cook with less time on the clock acts next, and I win a tie. An action costs its cook the listed seconds, and costs the other cook nothing.
@@ -12,7 +12,7 @@
 6. A command that's refused costs me nothing.
 7. The game always ends.
 8. A slow steak that I turn once, as cued and before its down side passes half, isn't lopsided if I serve it underdone for a tip, or in its first second in range, wherever I've moved it.
-9. A plain `wait` never passes a second in which one of my lines would say NOW, or an unbooked steak's last chance.
+9. A plain `wait` never passes a second in which one of my lines would say NOW, or that's an unbooked steak's last chance.
 10. The board never shows Remy moving to a patch where my steak, left alone, would still be.
 11. If I type only `go`, and Remy takes no patch that my schedule moves to, every booked steak earns its full tip.
 12. I'm told that something doesn't fit only when no schedule works.
@@ -31,7 +31,7 @@ SPEC.md is a short brief, so the numbers in the game are ours.
 - A steak that's still on the grill after its due second is binned, which frees its patch.
 - A halved tip is rounded down. Level tips are a draw.
 - The game ends when no order is open or on the grill.
-- A wait is from 1 to 999 seconds, and one with a number isn't cut short. A plain one lasts at least a second, even if a line already says NOW. It ends when a line says NOW, a steak is due, a patch comes free, a patch that a steak needs is free, or it's a steak's last chance. A booked steak ends it only when its line says NOW or its booking is lost.
+- A wait is from 1 to 999 seconds, and one with a number isn't cut short. A plain one lasts at least a second, even if a line already says NOW or it's already a last chance. It ends when a line says NOW, a steak is due, a patch comes free, a patch that a steak needs is free, or it's a steak's last chance. A booked steak ends it only when its line says NOW or its booking is lost.
 - An unbooked steak's *best tip* is the most that it could earn with my hands free, by one turn at most and one move at most, to a patch that's free now. The steps may come at any seconds, one after another, and lopsidedness counts. Its *last chance* is a second after which, left alone and with the same patches free, its best tip would be less.
 - A steak is *slow* if it won't reach its range where it lies by its due second. Its *half* is half of its range's low end.
   - It's cued to turn only while its upper side has less than half minus 4, and never for a second later than two before it's due.
@@ -50,7 +50,7 @@ SPEC.md is a short brief, so the numbers in the game are ours.
 ### Bookings
 - `book 3 d` for a steak of mine replaces any earlier booking for it. If that steak lies on A, `book 3 a d` does just the same, refusals included. Every other `book` that names a patch is a claim, and can first be refused as `claim` would be. Any `book` is refused unless a schedule works for it and all my other bookings.
 - `book 3` takes the first patch for which `book 3 a` would be accepted, and prints just what that would. An open order tries the free patches from A to E. A steak of mine, booked or not, tries the patch where it lies, and then the others from A to E.
-  - It says `#3 doesn't fit.` just when `fit 3` would. An open order that fits only with a move is refused in other words, as above.
+  - It says `#3 doesn't fit.` just when `fit 3` would. An open order that fits only with a move is refused, at no cost, with `#3 fits only with a move. Type fit 3 for the ways.`
   - Any other order gets `#3 isn't an open order.`
 - `fit` lists just what `book` would accept, with a line for each starting patch that has a finish. My own steak starts where it lies. Any other order that isn't open is refused as by `claim`.
 - `go` does the step that's due now. If none is, it waits as a plain `wait` does, and then does a step only if one is due. With no bookings it's refused.

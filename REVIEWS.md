@@ -1,4 +1,5 @@
 # Reviews
+The two bugs below have since been fixed, and the owner has answered the questions. NOTES.md has the rules that hold today.
 
 ## 2027-01-08, of ca34d85
 
