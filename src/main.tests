@@ -3,174 +3,20 @@ import server/scenarios { becomes_true, run_command, start_command }
 
 fn with_tool(scene: fn()) { scenarios.run(main, autostart: false, scene) }
 
-// What the game prints for this input.
-fn played(input: Str, seed: Int = 1) -> Text {
-  ran = run_command("--seed {seed}", input: input)
+// What the game prints for these commands, which have a comma between each and the next.
+fn played(commands: Str, seed: Int = 1) -> Text {
+  ran = run_command("--seed {seed}", input: commands.replace(", ", "\n"))
   expect (ran.exit_code, ran.stderr) == (0, "")
   ran.stdout
 }
 
 const farewell = "You hang up your apron, and leave the grill to Remy.\n"
 
-test "a player who only waits loses, and nothing is read after the end" with scenarios {
-  with_tool(() => {
-    expect played("wait 999\nhelp\n").ends_with("Remy wins. You do the dishes.\n")
-  })
-}
-
-test "a whole game that the player wins" with scenarios {
-  moves =
-    "c 12 a, c 9 c, t 12, w, t 9, w, r 12, r 9, c 11 c, w, t 11, c 8 e, r 11, m 8 a, w, t 8, w, r 8"
-  with_tool(() => {
-    expect played(moves.replace(", ", "\n"), seed: 6).lines().last_items(3) == [
-      "You   $60  (#8 $16, #9 $13, #11 $10, #12 $21)",
-      "Remy  $57  (#2 $18, #5 $12, #7 $14, #10 $13)",
-      "You win! Remy does the dishes.",
-    ]
-  })
-}
-
-test "quitting and the end of the input both leave the game" with scenarios {
-  with_tool(() => {
-    expect played("").ends_with(farewell)
-    expect played("quit\nwait 999\n") == played("")
-  })
-}
-
-test "a line that's refused prints why, and changes nothing else" with scenarios {
-  with_tool(() => {
-    clean = played("claim 12 a\nwait 3\n")
-    for (line, reason) in [
-      ("flip 12", "I don't know that command. Type help for the list."),
-      ("turn 13", "The orders are numbered 1 to 12."),
-      ("claim 12 b", "#12 isn't an open order."),
-      ("move 12 a", "There's already a steak on A."),
-      ("rest 1", "You don't have #1 on the grill."),
-    ] {
-      output = played("claim 12 a\n{line}\nwait 3\n")
-      expect output != clean and output.replace("{reason}\n", "") == clean
-    }
-  })
-}
-
-test "a look shows the board again, help shows the rules, and both are free" with scenarios {
-  with_tool(() => {
-    start = played("claim 12 a\n").trim_suffix(farewell)
-    board = start[start.find_bytes("\n== Second 6 ") else panic("the board is drawn")..]
-    rest = played("claim 12 a\nwait 3\n")[start.size..]
-    expect played("claim 12 a\n{each("look", "")}\nwait 3\n") == "{start}{board}{rest}"
-    expect played("claim 12 a\nhelp\nwait 3\n") == "{start}{help}\n{rest}"
-  })
-}
-
-test "what each cook did is printed, after an action and after a plain wait" with scenarios {
-  with_tool(() => {
-    expect played("claim 12 a\nwait\n", seed: 6).lines().filter(line => line.starts_with("[")) == [
-      "[  0] You claim #12 and lay it on A.",
-      "[  0] Remy claims #2 and lays it on D.",
-      "[  6] Remy claims #7 and lays it on E.",
-    ]
-  })
-}
-
-// Each > line that the game prints for these commands, after the second that it's shown in.
-fn cues_shown(commands: Str, seed: Int) -> List<Text> {
-  var shown = List<Text>(), second = ""
-  for line in played(commands.replace(", ", "\n"), seed).lines() {
-    match line.words().list() {
-      ["==", "Second", at, ..] => second = at
-      [">", ..] => shown.push("{second} {line.trim()}")
-      else => {}
-    }
-  }
-
-  shown
-}
-
-test "a plain wait ends for a slow steak's turn, which saves half its tip" with scenarios {
-  commands = "wait 15, claim 1 b, wait, turn 1, wait, rest 1"
-  with_tool(() => {
-    expect cues_shown(commands, seed: 96) == [
-      "21 > too slow here: turn at 28-30",
-      "28 > too slow here: turn NOW, or by 30",
-      "30 > too slow on this patch",
-      "42 > underdone: rest NOW",
-    ]
-    expect played(commands.replace(", ", "\n"), seed: 96)
-      .contains("[ 42] You rest #1 at 54: underdone. Tip: $7 of $15.")
-  })
-}
-
-test "a slow steak's cue lasts until its down side is 9 past half" with scenarios {
-  with_tool(() => {
-    expect cues_shown("claim 3 e, wait 20, wait 13, wait 1", seed: 22) == [
-      "6 > too slow here: turn at 26-30",
-      "26 > too slow here: turn NOW, or by 30",
-      "39 > too slow here: turn NOW",
-      "40 > too slow on this patch",
-    ]
-  })
-}
-
-test "a slow steak gets no cue for a turn that's too late, or a rest that's fined" with scenarios {
-  with_tool(() => {
-    expect cues_shown("wait 18, claim 1 e, wait 16, wait 1, wait 1", seed: 6) == [
-      "24 > too slow here: turn at 39-40",
-      "40 > too slow here: turn NOW",
-      "41 > too slow on this patch",
-      "42 > too slow on this patch",
-    ]
-    expect cues_shown("wait 25, claim 1 e", seed: 402)
-      == ["31 > too slow on this patch; needs 6s more on hot"]
-  })
-}
-
-test "a slow steak's cue is followed by its wish, and a wait still ends for a move" with scenarios {
-  with_tool(() => {
-    expect cues_shown("claim 2 e, wait", seed: 1164) == [
-      "6 > too slow here: turn at 31-35; needs 9s more on cool",
-      "15 > too slow here: turn at 31-35",
-    ]
-  })
-}
-
-// The last board that the game prints for this input, without the lines' indents.
-fn last_board(input: Str, seed: Int) -> List<Text> {
-  lines = played(input, seed).lines()
-  heading = lines.find_last_where(line => line.starts_with("== Second")) else panic("it's drawn")
-  lines[heading..].map(line => "{line.trim()}")
-}
-
-test "the board says when the player is blocking Remy's move" with scenarios {
-  with_tool(() => {
-    expect last_board("claim 8 b\nwait 9\nmove 8 a\n", seed: 70)[5..7] == [
-      "C warm +2  Remy #10 medium-rare 40-49, seared 0/6   101  $18  20 + 0 = 20",
-      "You're blocking Remy's move to A at 20",
-    ]
-  })
-}
-
-test "a steak that's due before Remy's move doesn't block it" with scenarios {
-  with_tool(() => {
-    // The player's steak is on E, and due at 42.
-    expect last_board("wait 25\nclaim 1 e\n", seed: 402)
-      .has("Remy will turn at 35, move to E at 43, rest at 59")
-  })
-}
-
-test "a plain wait ends after Remy moves off a patch" with scenarios {
-  with_tool(() => {
-    // Remy moves from E to A in second 32.
-    shown = last_board("wait\nwait\n", seed: 1)
-    expect shown[0].starts_with("== Second 33 ==") and shown.has("E cool +1  free")
-  })
-}
-
 // What the game says of the player's part, after the help: each > line after its second, the
 // player's own events, and the replies that aren't boards.
 fn told(commands: Str, seed: Int) -> List<Text> {
   var shown = List<Text>(), second = ""
-  replies = played(commands.replace(", ", "\n"), seed).cut_text("--seed").1 else panic("it's there")
+  replies = played(commands, seed).cut_text("--seed").1 else panic("it's there")
   for line in replies.trim_suffix(farewell).lines()[1..] {
     match line.words().list() {
       ["==", "Second", at, ..] => second = at
@@ -182,6 +28,159 @@ fn told(commands: Str, seed: Int) -> List<Text> {
   }
 
   shown
+}
+
+// The last board that the game prints, without the lines' indents.
+fn last_board(commands: Str, seed: Int) -> List<Text> {
+  lines = played(commands, seed).lines()
+  heading = lines.find_last_where(line => line.starts_with("== Second")) else panic("it's drawn")
+  lines[heading..].map(line => "{line.trim()}")
+}
+
+test "a player who only waits loses, and nothing is read after the end" with scenarios {
+  with_tool(() => {
+    expect played("wait 999, help").ends_with("Remy wins. You do the dishes.\n")
+  })
+}
+
+test "a whole game that the player wins" with scenarios {
+  moves =
+    "c 12 a, c 9 c, t 12, w, t 9, w, r 12, r 9, c 11 c, w, t 11, c 8 e, r 11, m 8 a, w, t 8, w, r 8"
+  with_tool(() => {
+    expect played(moves, seed: 6).lines().last_items(3) == [
+      "You   $60  (#8 $16, #9 $13, #11 $10, #12 $21)",
+      "Remy  $57  (#2 $18, #5 $12, #7 $14, #10 $13)",
+      "You win! Remy does the dishes.",
+    ]
+  })
+}
+
+test "quitting and the end of the input both leave the game" with scenarios {
+  with_tool(() => {
+    expect played("").ends_with(farewell)
+    expect played("quit, wait 999") == played("")
+  })
+}
+
+test "the last command is obeyed once, with or without a newline" with scenarios {
+  with_tool(() => {
+    expect run_command("--seed 1", input: "wait 3\n").stdout == played("wait 3")
+  })
+}
+
+test "a line that's refused prints why, and changes nothing else" with scenarios {
+  with_tool(() => {
+    clean = played("claim 12 a, wait 3")
+    for (line, reason) in [
+      ("flip 12", "I don't know that command. Type help for the list."),
+      ("turn 13", "The orders are numbered 1 to 12."),
+      ("claim 12 b", "#12 isn't an open order."),
+      ("move 12 a", "There's already a steak on A."),
+      ("rest 1", "You don't have #1 on the grill."),
+    ] {
+      output = played("claim 12 a, {line}, wait 3")
+      expect output != clean and output.replace("{reason}\n", "") == clean
+    }
+  })
+}
+
+test "a look shows the board again, help shows the rules, and both are free" with scenarios {
+  with_tool(() => {
+    start = played("claim 12 a").trim_suffix(farewell)
+    board = start[start.find_bytes("\n== Second 6 ") else panic("the board is drawn")..]
+    rest = played("claim 12 a, wait 3")[start.size..]
+    expect played("claim 12 a, {each("look", "")}, wait 3") == "{start}{board}{rest}"
+    expect played("claim 12 a, help, wait 3") == "{start}{help}\n{rest}"
+  })
+}
+
+test "what each cook did is printed, after an action and after a plain wait" with scenarios {
+  with_tool(() => {
+    expect played("claim 12 a, wait", seed: 6).lines().filter(line => line.starts_with("[")) == [
+      "[  0] You claim #12 and lay it on A.",
+      "[  0] Remy claims #2 and lays it on D.",
+      "[  6] Remy claims #7 and lays it on E.",
+    ]
+  })
+}
+
+test "a plain wait ends for a slow steak's turn, which saves half its tip" with scenarios {
+  commands = "wait 15, claim 1 b, wait, turn 1, wait, rest 1"
+  with_tool(() => {
+    expect told(commands, seed: 96) == [
+      "[ 15] You claim #1 and lay it on B.",
+      "21 > too slow here: turn at 28-30",
+      "[ 21] You needed that patch for #1, and Remy knows it.",
+      "28 > too slow here: turn NOW, or by 30",
+      "[ 28] You turn #1.",
+      "30 > too slow on this patch",
+      "42 > underdone: rest NOW",
+      "[ 42] You rest #1 at 54: underdone. Tip: $7 of $15.",
+    ]
+  })
+}
+
+test "a slow steak's cue lasts until its down side is 9 past half" with scenarios {
+  with_tool(() => {
+    shown = told("claim 3 e, wait 20, wait 13, wait 1", seed: 22)
+    expect shown.filter(line => line.contains(" > ")) == [
+      "6 > too slow here: turn at 26-30",
+      "26 > too slow here: turn NOW, or by 30",
+      "39 > too slow here: turn NOW",
+      "40 > too slow on this patch",
+    ]
+  })
+}
+
+test "a slow steak gets no cue for a turn that's too late, or a rest that's fined" with scenarios {
+  with_tool(() => {
+    expect told("wait 18, claim 1 e, wait 16, wait 1, wait 1", seed: 6) == [
+      "[ 18] You claim #1 and lay it on E.",
+      "24 > too slow here: turn at 39-40",
+      "40 > too slow here: turn NOW",
+      "41 > too slow on this patch",
+      "42 > too slow on this patch",
+    ]
+    expect told("wait 25, claim 1 e", seed: 402) == [
+      "[ 25] You claim #1 and lay it on E.",
+      "31 > too slow on this patch; needs 6s more on hot",
+    ]
+  })
+}
+
+test "a slow steak's cue is followed by its wish, and a wait still ends for a move" with scenarios {
+  with_tool(() => {
+    expect told("claim 2 e, wait", seed: 1164) == [
+      "[  0] You claim #2 and lay it on E.",
+      "6 > too slow here: turn at 31-35; needs 9s more on cool",
+      "15 > too slow here: turn at 31-35",
+    ]
+  })
+}
+
+test "the board says when the player is blocking Remy's move" with scenarios {
+  with_tool(() => {
+    expect last_board("claim 8 b, wait 9, move 8 a", seed: 70)[5..7] == [
+      "C warm +2  Remy #10 medium-rare 40-49, seared 0/6   101  $18  20 + 0 = 20",
+      "You're blocking Remy's move to A at 20",
+    ]
+  })
+}
+
+test "a steak that's due before Remy's move doesn't block it" with scenarios {
+  with_tool(() => {
+    // The player's steak is on E, and due at 42.
+    expect last_board("wait 25, claim 1 e", seed: 402)
+      .has("Remy will turn at 35, move to E at 43, rest at 59")
+  })
+}
+
+test "a plain wait ends after Remy moves off a patch" with scenarios {
+  with_tool(() => {
+    // Remy moves from E to A in second 32.
+    shown = last_board("wait, wait", seed: 1)
+    expect shown[0].starts_with("== Second 33 ==") and shown.has("E cool +1  free")
+  })
 }
 
 test "a plain wait ends in the last second that a turn and a move earn the full tip"
@@ -282,7 +281,7 @@ test "or with level tips, the lower number, which is told after the other events
       "18 > booked: turn NOW, rest at 31",
       "18 > turn NOW",
     ]
-    expect played("book 1 b\nbook 7 c\nwait 6\n", seed: 73).contains("$19.\n[ 18] Your booking")
+    expect played("book 1 b, book 7 c, wait 6", seed: 73).contains("$19.\n[ 18] Your booking")
   })
 }
 
@@ -301,7 +300,7 @@ test "a booked steak that's binned just stops being booked" with scenarios {
 
 test "fit lists the starts and finishes for an order, and prints no board" with scenarios {
   with_tool(() => {
-    expect played("fit 12\n", seed: 6) == played("", seed: 6).trim_suffix(farewell) + """
+    expect played("fit 12", seed: 6) == played("", seed: 6).trim_suffix(farewell) + """
       #12: start on A, finish on A/B/C/D/E
       #12: start on B, finish on A
       #12: start on C, finish on A
@@ -471,11 +470,6 @@ test "the replies to bookings that are refused, and to first letters" with scena
   })
 }
 
-// Whether the two lists of commands have the game print just the same.
-fn plays_like(commands: Str, others: Str, seed: Int) -> Bool {
-  played(commands.replace(", ", "\n"), seed) == played(others.replace(", ", "\n"), seed)
-}
-
 test "book takes two patches for the player's steak, if it lies on the first" with scenarios {
   commands = "claim 12 a, fit 12, book 12 b c, book 12 a d, book 12 a c, book 12 a a"
   with_tool(() => {
@@ -487,14 +481,16 @@ test "book takes two patches for the player's steak, if it lies on the first" wi
       "6 > booked: turn at 11, rest at 24",
     ]
     for patch in ["a", "b", "c", "d", "e"] {
-      expect plays_like("c 12 a, book 12 a {patch}, go", "c 12 a, book 12 {patch}, go", 6)
+      expect played("c 12 a, book 12 a {patch}, go", seed: 6)
+        == played("c 12 a, book 12 {patch}, go", seed: 6)
     }
   })
 }
 
 test "book with no patch claims the first free one that's accepted" with scenarios {
   with_tool(() => {
-    expect plays_like("book 12, book 9, go, go, go, go", "book 12 a, book 9 b, go, go, go, go", 6)
+    expect played("book 12, book 9, go, go, go, go", seed: 6)
+      == played("book 12 a, book 9 b, go, go, go, go", seed: 6)
     expect told("book 7, book 11", seed: 6) == [
       "[  0] You claim #7 and lay it on D.",
       "6 > booked: turn at 10, rest at 30",
@@ -619,9 +615,9 @@ test "it answers each line before the next is typed" with scenarios {
 
 test "an evening without a seed says how to play it again" with scenarios {
   with_tool(() => {
-    first = run_command("", input: "wait 20\n").stdout
+    first = run_command("", input: "wait 20").stdout
     seed = first.cut_text("--seed ").1?.cut('\n').0 else panic("the seed is printed")
-    expect run_command("--seed {seed}", input: "wait 20\n").stdout == first
+    expect run_command("--seed {seed}", input: "wait 20").stdout == first
   })
 }
 
