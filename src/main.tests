@@ -77,6 +77,28 @@ test "a look shows the board again, help shows the rules, and both are free" wit
   })
 }
 
+test "mistakes, help and an empty line are each answered, and quit ends the game" with scenarios {
+  commands = "claim 12 a, claim 3, move 12, turn, rest 12 a, wait 0, wait 1000, turn 2, move 12 d, "
+    + "claim 2 b, help, , quit, turn 12"
+  with_tool(() => {
+    start = played("claim 12 a", seed: 6).trim_suffix(farewell)
+    board_and_farewell = played("claim 12 a, look", seed: 6)[start.size..]
+    expect played(commands, seed: 6) == start + """
+      Name an order and a patch, as in: claim 3 b
+      Name an order and a patch, as in: move 3 a
+      Name one order, as in: turn 3
+      Name one order, as in: rest 3
+      Wait from 1 to 999 seconds, as in: wait 5
+      Wait from 1 to 999 seconds, as in: wait 5
+      You don't have #2 on the grill.
+      There's already a steak on D.
+      #2 isn't an open order.
+      {help}
+      {board_and_farewell}
+      """
+  })
+}
+
 test "what each cook did is printed, after an action and after a plain wait" with scenarios {
   with_tool(() => {
     expect played("claim 12 a, wait", seed: 6).lines().filter(line => line.starts_with("[")) == [

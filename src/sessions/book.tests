@@ -105,3 +105,28 @@ test "book, fit, drop and go say why they're refused, and take first letters" wi
     ]
   })
 }
+
+test "an order that fits only with a move is booked with two patches, and served" with scenarios {
+  commands = "book 12, book 6, fit 6, book 6 e a, go, go, go, go, go"
+  with_tool(() => {
+    expect told(commands, seed: 6)[2..] == [
+      "#6 fits only with a move. Type fit 6 for the ways.",
+      "#6: start on E, finish on A",
+      "[  6] You claim #6 and lay it on E.",
+      "12 > booked: turn NOW, rest at 24",
+      "12 > booked: turn at 21, move to A at 28, rest at 34",
+      "[ 12] You turn #12.",
+      "14 > booked: rest at 24",
+      "14 > booked: turn at 21, move to A at 28, rest at 34",
+      "[ 21] You turn #6.",
+      "23 > booked: rest at 24",
+      "23 > booked: move to A at 28, rest at 34",
+      "[ 24] You rest #12 at 72: perfect! Tip: $21.",
+      "[ 24] You needed that patch for #6, and Remy knows it.",
+      "28 > booked: move to A NOW, rest at 34",
+      "[ 28] You move #6 to A.",
+      "31 > booked: rest at 34",
+      "[ 34] You rest #6 at 40: perfect! Tip: $13.",
+    ]
+  })
+}

@@ -51,3 +51,36 @@ test "go stops short of a step during which a steak would say NOW, and the next 
     ]
   })
 }
+
+test "go stops short of a step while a patch that an unbooked steak needs is free" with scenarios {
+  with_tool(() => {
+    // Remy rests its steak on the hot patch in second 13.
+    expect told("claim 4 d, book 10, go, go, go, go", seed: 3)[4..] == [
+      "12 > booked: turn at 16, rest at 31",
+      "12 > turn at 20-25; needs 6s more on hot",
+      "14 > booked: turn at 16, rest at 31",
+      "14 > turn at 20-25; needs 6s more on hot",
+      "15 > booked: turn at 16, rest at 31",
+      "15 > turn at 20-25; needs 6s more on hot",
+      "16 > booked: turn NOW, rest at 31",
+      "16 > turn at 20-25; needs 6s more on hot",
+      "[ 16] You turn #10.",
+      "[ 17] You needed that patch for #4, and Remy knows it.",
+      "18 > booked: rest at 31",
+      "18 > turn at 20-25; needs 6s more on hot",
+    ]
+  })
+}
+
+test "go takes a step in the very second that another booking is lost" with scenarios {
+  with_tool(() => {
+    expect told("book 5 d a, book 6, go", seed: 1151)[3..] == [
+      "12 > booked: turn at 18, rest at 26",
+      "12 > booked: move to A at 15, turn at 20, rest at 30",
+      "[ 15] Your booking for #5 no longer fits.",
+      "[ 15] You turn #6.",
+      "17 > booked: rest at 26",
+      "17 > turn at 28-35",
+    ]
+  })
+}

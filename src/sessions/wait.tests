@@ -60,3 +60,16 @@ test "a plain wait ends in the last second that a move and a turn earn half the 
     ]
   })
 }
+
+test "a plain wait ends when an overdone steak's line says turn NOW" with scenarios {
+  commands = "claim 11 b, wait 3, turn 11, wait 13, wait, turn 11, rest 11"
+  with_tool(() => {
+    expect told(commands, seed: 1035)[5..] == [
+      "24 > lopsided: rest NOW",
+      "25 > overdone: turn NOW",
+      "[ 25] You turn #11.",
+      "27 > overdone: rest NOW",
+      "[ 27] You rest #11 at 54: overdone. Tip: $6 of $12.",
+    ]
+  })
+}
