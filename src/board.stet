@@ -1,5 +1,5 @@
 // Draws the kitchen as lines of text, at most 80 columns wide.
-import ./cues { Window }
+import ./cues { Advice, Window }
 import ./grill { Heat, Patch, Steak }
 import ./kitchen { Action, Cook, Grilling, Kitchen, order_ids }
 import ./orders { Order, OrderId }
@@ -25,8 +25,8 @@ pub fn draw(kitchen: Kitchen, computer_steps: [Step], booked: [Timing] = []) -> 
         and kitchen.statuses[id] is :grilling(on) {
       lines.push(steak_row(label, id, kitchen.orders[id], on))
       lines.push(note(match on.cook {
-        :player =>
-          booked_steps(id, booked, kitchen.now()) else advice(kitchen.orders[id], on, kitchen.now())
+        :player => booked_steps(id, booked, kitchen.now())
+          else cue_line(kitchen.orders[id], on, kitchen.now())
         :computer => blocked_move(kitchen, id, computer_steps) else plans_for(id, computer_steps)
       }))
     } else {
@@ -78,35 +78,39 @@ fn describe(id: OrderId, order: Order, steak: Steak) -> Text {
   text
 }
 
-fn advice(order: Order, on: Grilling, now: Int) -> Text {
+fn cue_line(order: Order, on: Grilling, now: Int) -> Text {
   require 0 <= now <= order.due
 
   next = match cues.cue(order, on, now) {
-    :turn(window) => "turn {when(window, now)}"
-    :rest(window) => "rest {when(window, now)}"
-    :rest_lopsided(window) => "lopsided: rest {when(window, now)}"
-    :turn_overdone => "overdone: turn NOW"
-    :rest_overdone(window) => "overdone: rest {when(window, now)}"
-    :turn_slow(window) => "too slow here: turn {when(window, now)}"
-    :underdone => "underdone: rest NOW"
-    :too_slow => "too slow on this patch"
+    some(cue) => "{words_for(cue.advice)} {when(cue.window, now)}"
+    none => "too slow on this patch"
   }
 
   wish = order.unmet_wish(on.steak) else return "> {next}"
   "> {next}; needs {wish.seconds - on.steak.seconds_at(wish.heat)}s more on {wish.heat.name}"
 }
 
+table words_for(advice: Advice) -> Str {
+  :turn           => "turn"
+  :rest           => "rest"
+  :rest_lopsided  => "lopsided: rest"
+  :turn_overdone  => "overdone: turn"
+  :rest_overdone  => "overdone: rest"
+  :turn_slow      => "too slow here: turn"
+  :rest_underdone => "underdone: rest"
+}
+
 fn booked_steps(id: OrderId, booked: [Timing], now: Int) -> Text? {
   timing = try booked.first_where(each => each.id == id)
   steps = timing.steps().filter_map(step => {
-    "{try planned(step.action, id)} {when(Window { from: step.at, to: step.at }, now)}"
+    "{try planned(step.action, id)} {when(Window.only(step.at), now)}"
   })
 
   "> booked: {steps.join(", ")}"
 }
 
 fn when(window: Window, now: Int) -> Text {
-  if window.from == now {
+  if window.is_now(now) {
     return if window.to == now { "NOW" } else { "NOW, or by {window.to}" }
   }
 

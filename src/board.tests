@@ -45,7 +45,7 @@ test "a steak blocks Remy's move up to its due second, and only that steak's lin
     == [note(line), note("Remy will move to B at 33")]
 }
 
-test "advice names each thing that a steak can need" {
+test "the > line names each thing that a steak can need" {
   half = Steak {}.cooked(:warm, 13).turned()
   (steak, now, text) = each(
     (half, 13, "> rest at 25-29"),
@@ -54,7 +54,7 @@ test "advice names each thing that a steak can need" {
     (half.cooked(:warm, 17), 30, "> overdone: rest NOW"),
     (Steak {}.cooked(:warm, 20), 20, "> lopsided: rest at 25-29"),
   )
-  expect advice(medium, Grilling { cook: :player, patch: :b, steak }, now) == text
+  expect cue_line(medium, Grilling { cook: :player, patch: :b, steak }, now) == text
 }
 
 test "the heading gives each cook their own tips" {
@@ -72,12 +72,12 @@ expect plans_for(0, [Step { at: 9, action: :rest(1) }]) == "Remy has given up on
 
 expect (dollars(-5), dollars(0), dollars(12)) == ("-$5", "$0", "$12")
 
-test "advice says when to act, and what's left of the wish" {
+test "the > line says when to act, and what's left of the wish" {
   on = Grilling { cook: :player, patch: :b, steak: Steak {}.cooked(:hot, 2).cooked(:warm, 9) }
-  expect advice(Order { ..medium, wish: :seared }, on, 11)
+  expect cue_line(Order { ..medium, wish: :seared }, on, 11)
     == "> turn NOW, or by 14; needs 4s more on hot"
-  expect advice(medium, on, 55) == "> too slow here: turn NOW"
-  expect advice(medium, on, 59) == "> too slow on this patch"
+  expect cue_line(medium, on, 55) == "> too slow here: turn NOW"
+  expect cue_line(medium, on, 59) == "> too slow on this patch"
 }
 
 // A plain model of the line for a slow steak, in second 100 and with `left` seconds to go.
@@ -114,7 +114,7 @@ test "a slow steak's line is the model's, for any down side and any time left" {
 
       for left in 0..(grade.low - up - down).ceil_div(rate) {
         order = Order { grade, due: 100 + left, tip: 16 }
-        expect advice(order, on, 100) == slow_line(grade.low, rate, down, up, left)
+        expect cue_line(order, on, 100) == slow_line(grade.low, rate, down, up, left)
       }
     }
   }
@@ -123,7 +123,7 @@ test "a slow steak's line is the model's, for any down side and any time left" {
 // What an overdone steak earns if the player acts on each NOW, and otherwise waits.
 fn earned_as_advised(order: Order, on: Grilling, now: Int) -> Int {
   if now > order.due { return -5 }
-  line = advice(order, on, now)
+  line = cue_line(order, on, now)
   if line.contains("rest NOW") { return order.earnings(on.steak) }
   (steak, seconds) = if line.contains("turn NOW") { (on.steak.turned(), 2) } else { (on.steak, 1) }
   later = Grilling { ..on, steak: steak.cooked(on.patch.heat, seconds) }
@@ -154,7 +154,7 @@ test "an overdone steak's line earns all that any number of turns could where it
 
       best = best_by_hand(order, on.steak, on.patch.heat, order.due - 100, 5, [])
       expect earned_as_advised(order, on, 100) == best
-      expect advice(order, on, 100).cut(';').0 == overdone_line(order, on, best)
+      expect cue_line(order, on, 100).cut(';').0 == overdone_line(order, on, best)
     }
   }
 }

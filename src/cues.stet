@@ -8,23 +8,31 @@ import ./orders { Order, OrderId, Wish }
 // A run of seconds, including both ends.
 pub data Window { from: Int, to: Int }
 
-// The next thing to do for a steak that stays on its patch.
-pub type Cue =
-  | turn(Window)
-  | rest(Window)
-  | rest_lopsided(Window)  // It's too late to even it out.
-  | turn_overdone          // A turn now earns more than leaving it would.
-  | rest_overdone(Window)
-  // These three are for a slow steak, one that won't reach its grade here before it's due.
-  | turn_slow(Window)
-  | underdone  // It's due now, and would still earn something.
-  | too_slow
+pub fn Window.only(second: Int) -> Window { Window { from: second, to: second } }
 
-pub fn cue(order: Order, on: Grilling, now: Int) -> Cue {
+// The board says NOW for such a window, and a plain wait ends for it.
+pub fn Window.is_now(self, now: Int) -> Bool { @from == now }
+
+pub type Advice =
+  | turn
+  | rest
+  | rest_lopsided  // It's too late to even it out.
+  | turn_overdone  // A turn now earns more than leaving it would.
+  | rest_overdone
+  // These two are for a slow steak, one that won't reach its grade here before it's due.
+  | turn_slow
+  | rest_underdone  // It's due now, and would still earn something.
+
+// The next thing to do for a steak that stays on its patch, and when.
+pub data Cue { advice: Advice, window: Window }
+
+// Returns none for a slow steak that calls for no turn or rest.
+pub fn cue(order: Order, on: Grilling, now: Int) -> Cue? {
   require 0 <= now <= order.due
 
   // A slow steak that's turned as cued, before its down side passes half, is safe from then on.
-  claim if result is :turn_slow(window) and 2 * on.steak.down.doneness() <= order.grade.low {
+  claim if result is some(Cue { advice: :turn_slow, window })
+      and 2 * on.steak.down.doneness() <= order.grade.low {
     every at in window.from..=window.to {
       comes_out_even(order, on.steak.down.doneness() + on.patch.heat.rate * (at - now))
     }
@@ -33,7 +41,9 @@ pub fn cue(order: Order, on: Grilling, now: Int) -> Cue {
   heat = on.patch.heat
   if order.miss(on.steak) > 0 { return overdone_cue(order, on, now) }
   ripe = ripe_window(order, on.steak, heat, now) else return slow_cue(order, on, now)
-  if rest_window(ripe, on.steak, heat, now, now) is some(window) { return :rest(window) }
+  if rest_window(ripe, on.steak, heat, now, now) is some(window) {
+    return Cue { advice: :rest, window }
+  }
 
   // The best times to turn are those that leave the most room for the rest.
   rooms = List.filled_by(ripe.to - now + 1, delay => {
@@ -43,8 +53,9 @@ pub fn cue(order: Order, on: Grilling, now: Int) -> Cue {
   })
 
   best = rooms.max()
-  turn = window_where(now, ripe.to, at => rooms[at - now] > 0 and rooms[at - now] == best)
-  if turn is some(window) { :turn(window) } else { :rest_lopsided(ripe) }
+  window = window_where(now, ripe.to, at => rooms[at - now] > 0 and rooms[at - now] == best)
+    else return Cue { advice: :rest_lopsided, window: ripe }
+  Cue { advice: :turn, window }
 }
 
 // Whether a steak that keeps this doneness on its upper side is even whenever it's underdone but
@@ -75,10 +86,12 @@ fn overdone_cue(order: Order, on: Grilling, now: Int) -> Cue {
 
   for at in now + seconds_for(:turn(0))..=order.due {
     tip = order.earnings(on.steak.turned().cooked(on.patch.heat, at - now))
-    if tip > best { return :turn_overdone }
+    if tip > best {
+      return Cue { advice: :turn_overdone, window: Window.only(now) }
+    }
   }
 
-  :rest_overdone(Window { from: rest_at, to: rest_at })
+  Cue { advice: :rest_overdone, window: Window.only(rest_at) }
 }
 
 // A slow steak is best turned when its down side is at most this far short of half its grade.
@@ -88,22 +101,25 @@ const early_margin = 4
 const late_margin = 9
 
 // A rule of thumb, since the cook may yet move the steak: turn it once, about halfway to its grade.
-fn slow_cue(order: Order, on: Grilling, now: Int) -> Cue {
+fn slow_cue(order: Order, on: Grilling, now: Int) -> Cue? {
   proved require 0 <= now <= order.due
 
-  if now == order.due and not order.sends_back(on.steak) { return :underdone }
-  half = order.grade.low / 2
-  last = order.due - seconds_for(:turn(0))
-  if now > last or on.steak.up.doneness() >= half - early_margin { return :too_slow }
-  if half < on.steak.down.doneness() <= half + late_margin {
-    return :turn_slow(Window { from: now, to: now })
+  if now == order.due and not order.sends_back(on.steak) {
+    return Cue { advice: :rest_underdone, window: Window.only(now) }
   }
 
-  turn = window_where(now, last, at => {
+  half = order.grade.low / 2
+  last = order.due - seconds_for(:turn(0))
+  if now > last or on.steak.up.doneness() >= half - early_margin { return none }
+  if half < on.steak.down.doneness() <= half + late_margin {
+    return Cue { advice: :turn_slow, window: Window.only(now) }
+  }
+
+  window = try window_where(now, last, at => {
     half - early_margin <= on.steak.cooked(on.patch.heat, at - now).down.doneness() <= half
   })
 
-  if turn is some(window) { :turn_slow(window) } else { :too_slow }
+  Cue { advice: :turn_slow, window }
 }
 
 // When the steak will be in its grade and have its wish, or if never, when it'll be in its grade.
@@ -253,10 +269,5 @@ fn left_alone(on: Grilling, seconds: Size) -> Grilling {
 fn says_now(order: Order, on: Grilling, now: Int) -> Bool {
   proved require 0 <= now <= order.due
 
-  match cue(order, on, now) {
-    :turn(window) | :turn_slow(window) => window.from == now
-    :rest(window) | :rest_lopsided(window) | :rest_overdone(window) => window.from == now
-    :turn_overdone | :underdone => true
-    :too_slow => false
-  }
+  cue(order, on, now) is some(next) and next.window.is_now(now)
 }

@@ -7,23 +7,24 @@ fn lying(patch: Patch, steak: Steak = Steak {}) -> Grilling {
   Grilling { cook: :player, patch, steak }
 }
 
+fn cued(advice: Advice, from: Int, to: Int) -> Cue { Cue { advice, window: Window { from, to } } }
+
 test "the cues for a medium steak on a warm patch" {
-  expect cue(medium, lying(:b), 0) == :turn(Window { from: 12, to: 15 })
+  expect cue(medium, lying(:b), 0) == cued(:turn, 12, 15)
   half = Steak {}.cooked(:warm, 13).turned()
-  expect cue(medium, lying(:b, half), 13) == :rest(Window { from: 25, to: 29 })
+  expect cue(medium, lying(:b, half), 13) == cued(:rest, 25, 29)
   forgotten = Steak {}.cooked(:warm, 20)
-  expect cue(medium, lying(:b, forgotten), 20) == :rest_lopsided(Window { from: 25, to: 29 })
-  expect cue(medium, lying(:b, Steak {}.cooked(:warm, 30)), 30)
-    == :rest_overdone(Window { from: 30, to: 30 })
-  expect cue(medium, lying(:b), 36) == :turn_slow(Window { from: 47, to: 48 })
-  expect cue(medium, lying(:b), 48) == :too_slow
+  expect cue(medium, lying(:b, forgotten), 20) == cued(:rest_lopsided, 25, 29)
+  expect cue(medium, lying(:b, Steak {}.cooked(:warm, 30)), 30) == cued(:rest_overdone, 30, 30)
+  expect cue(medium, lying(:b), 36) == cued(:turn_slow, 47, 48)
+  expect cue(medium, lying(:b), 48) is none
 }
 
 test "a cue counts the second that the order is due, and none after it" {
   half = lying(:b, Steak {}.cooked(:warm, 13).turned())
-  expect cue(Order { ..medium, due: 27 }, half, 13) == :rest(Window { from: 25, to: 27 })
-  expect cue(Order { ..medium, due: 25 }, half, 13) == :rest(Window { from: 25, to: 25 })
-  expect cue(Order { ..medium, due: 24 }, half, 13) == :too_slow
+  expect cue(Order { ..medium, due: 27 }, half, 13) == cued(:rest, 25, 27)
+  expect cue(Order { ..medium, due: 25 }, half, 13) == cued(:rest, 25, 25)
+  expect cue(Order { ..medium, due: 24 }, half, 13) is none
   expect not needs_heat(medium, lying(:b), 35, :hot) and needs_heat(medium, lying(:b), 36, :hot)
 }
 
@@ -41,10 +42,12 @@ test "nor for a steak that's booked, whether it needs a heat or a turn" {
 test "following the cues, at either end of each window, earns the full tip" {
   order = Order { grade: each(Grade.all), due: 100, tip: 10 }
   patch = each(Patch.all)
-  :turn(turn) = cue(order, lying(patch), 0) else panic("a fresh steak has to be turned")
+  some(Cue { advice: :turn, window: turn }) =
+    cue(order, lying(patch), 0) else panic("a fresh steak has to be turned")
   turned_at = each(turn.from, turn.to)
   steak = Steak {}.cooked(patch.heat, turned_at).turned()
-  :rest(rest) = cue(order, lying(patch, steak), turned_at) else panic("one turn is enough")
+  some(Cue { advice: :rest, window: rest }) =
+    cue(order, lying(patch, steak), turned_at) else panic("one turn is enough")
   expect order.earnings(steak.cooked(patch.heat, each(rest.from, rest.to) - turned_at)) == 10
 }
 
@@ -83,11 +86,12 @@ fn could_be_perfect(order: Order, on: Grilling, now: Int) -> Bool {
 // Whether the cues lead to the full tip, whichever second of each window the cook picks.
 fn cues_pay_in_full(order: Order, on: Grilling, now: Int, may_turn: Bool = true) -> Bool {
   heat = on.patch.heat
-  match cue(order, on, now) {
-    :rest(window) => for at in window.from..=window.to {
+  Cue { advice, window } = cue(order, on, now) else return false
+  match advice {
+    :rest => for at in window.from..=window.to {
       if order.earnings(on.steak.cooked(heat, at - now)) != order.tip { return false }
     }
-    :turn(window) if may_turn => for at in window.from..=window.to {
+    :turn if may_turn => for at in window.from..=window.to {
       steak = on.steak.cooked(heat, at - now).turned().cooked(heat, 2)
       if not cues_pay_in_full(order, Grilling { ..on, steak }, at + 2, false) { return false }
     }
