@@ -1,7 +1,7 @@
 // The computer's cook. It keeps a schedule for its steaks, adds an order when one fits in, and uses
 // any slack to keep the player off the patches that they need.
-import ./cues
 import ./grill { Patch }
+import ./heat_needs
 import ./kitchen { Action, Kitchen, order_ids }
 import ./orders { OrderId }
 import ./outlook { would_finish }
@@ -109,11 +109,11 @@ fn hog(kitchen: Kitchen) -> Schedule? {
   // It only takes a patch that the player needs, and never leaves another such patch to do it.
   claim if result is some(steps) {
     match steps[0].action {
-      :start(_, patch) => cues.depends_on(kitchen, :player, patch)
+      :start(_, patch) => heat_needs.depends_on(kitchen, :player, patch)
       :move(id, patch) => {
-        cues.depends_on(kitchen, :player, patch)
+        heat_needs.depends_on(kitchen, :player, patch)
           and kitchen.statuses[id].patch() is some(from)
-          and not cues.depends_on(kitchen, :player, from)
+          and not heat_needs.depends_on(kitchen, :player, from)
       }
       else => false
     }
@@ -129,12 +129,13 @@ fn hog(kitchen: Kitchen) -> Schedule? {
     }
   }
 
-  wanted =
-    Patch.all.filter(patch => kitchen.is_free(patch) and cues.depends_on(kitchen, :player, patch))
+  wanted = Patch.all.filter(
+    patch => kitchen.is_free(patch) and heat_needs.depends_on(kitchen, :player, patch)
+  )
   if best_claim(kitchen, wanted) is some(steps) { return steps }
   for id in order_ids {
     on = kitchen.steak_of(:computer, id) else continue
-    if cues.depends_on(kitchen, :player, on.patch) { continue }
+    if heat_needs.depends_on(kitchen, :player, on.patch) { continue }
     for patch in wanted {
       if patch.heat == on.patch.heat { continue }  // That would free one just as good.
       if schedule_starting_with(kitchen, :move(id, patch)) is some(steps) { return steps }
@@ -150,7 +151,10 @@ fn lingering(kitchen: Kitchen, steps: [Step]) -> Schedule? {
   step = try steps.first()
   :turn(id) | :move(id, _) | :rest(id) = step.action else return none
   on = try kitchen.steak_of(:computer, id)
-  if step.at != kitchen.now() or not cues.depends_on(kitchen, :player, on.patch) { return none }
+  if step.at != kitchen.now() or not heat_needs.depends_on(kitchen, :player, on.patch) {
+    return none
+  }
+
   delayed = [Step { ..step, at: step.at + 1 }] + steps[1..]
   if finishes(kitchen, :computer, delayed) { delayed } else { none }
 }

@@ -1,8 +1,9 @@
-// Kitchens for the tests to start from, a cook to play in them, and a model of a steak's best tip.
+// Kitchens and steaks for the tests to start from, a cook to play, and models of what a steak
+// earns.
 import random
 import ./grill { Heat, Patch, Steak }
-import ./kitchen { Action, Kitchen }
-import ./orders { Order, OrderId, order_count }
+import ./kitchen { Action, Grilling, Kitchen }
+import ./orders { Grade, Order, OrderId, Wish, order_count }
 
 // A kitchen with these orders first. The rest are due at once, so they're gone from the start.
 pub fn kitchen_with(first: [Order]) -> Kitchen {
@@ -18,6 +19,26 @@ pub fn after(take kitchen: Kitchen, actions: [Action]) -> Kitchen {
 }
 
 pub const medium = Order { grade: :medium, due: 60, tip: 16 }
+
+pub fn lying(patch: Patch, steak: Steak = Steak {}) -> Grilling {
+  Grilling { cook: :player, patch, steak }
+}
+
+// Any order, and its steak after a few spells on any patches. The order is due in under 50 seconds.
+pub fn part_cooked(edit rng: random.Rng) -> (Order, Grilling, Int) {
+  var steak = Steak {}, now = 0
+  for _ in 0..rng.below(4) {
+    seconds = rng.below(14)
+    steak = steak.cooked(Heat.all[rng.below(3)], seconds)
+    if rng.below(2) == 0 { steak = steak.turned() }
+    now += seconds
+  }
+
+  wishes: List<Wish?> = [none, :seared, :smoked]
+  grade = Grade.all[rng.below(5)]
+  order = Order { grade, wish: wishes[rng.below(3)], due: now + rng.below(50), tip: 16 }
+  (order, lying(Patch.all[rng.below(5)], steak), now)
+}
 
 // A cook who grabs orders and patches at random, and so gets in the rival's way.
 pub fn meddle(kitchen: Kitchen, edit rng: random.Rng) -> Action {
@@ -74,4 +95,17 @@ pub fn loses_by_waiting(kitchen: Kitchen, id: OrderId) -> Bool {
   free.dedup()
   best_by_hand(order, on.steak.cooked(heat, 1), heat, left - 1, 1, free)
     < best_by_hand(order, on.steak, heat, left, 1, free)
+}
+
+// The most that the steak could earn of a $16 tip, if it were even, by coming off this heat after
+// `least` to `most` seconds.
+pub fn best_if_even(order: Order, steak: Steak, heat: Heat, least: Int, most: Int) -> Int {
+  var best = -5
+  for seconds in least..=most {
+    served = steak.cooked(heat, seconds)
+    tip = Order { ..order, tip: 16 }.earnings(served)
+    best = max(best, if tip > 0 and not served.is_even() { 2 * tip } else { tip })
+  }
+
+  best
 }

@@ -4,9 +4,9 @@ import ./bookings {
   Booking, Objection, bookings_after, bookings_in, can_work, is_for, is_in_number_order,
   with_booking,
 }
+import ./calls
 import ./chances
 import ./computer { Computer }
-import ./cues
 import ./grill { Patch, is_in_letter_order }
 import ./kitchen { Action, Kitchen, Refusal, is_next, order_ids, seconds_for }
 import ./orders { OrderId }
@@ -339,17 +339,17 @@ pub fn Game.go(edit self) -> List<Text> {
 fn Game.would_neglect(self, step: Action) -> Bool {
   claim result or @is_quiet_during(step)
 
-  cues.is_needed(@kitchen, :player, @booked_ids()) or order_ids.any(id => {
+  calls.is_called(@kitchen, :player, @booked_ids()) or order_ids.any(id => {
     not is_booked(@timetable, id)
       and @kitchen.steak_of(:player, id) is some(on)
-      and cues.calls_within(@kitchen.orders[id], on, @kitchen.now(), seconds_for(step))
+      and calls.calls_within(@kitchen.orders[id], on, @kitchen.now(), seconds_for(step))
   })
 }
 
 fn Game.is_player_needed(self) -> Bool {
   claim result or not @has_last_chance()
 
-  @due_step() is not none or cues.is_needed(@kitchen, :player, @booked_ids())
+  @due_step() is not none or calls.is_called(@kitchen, :player, @booked_ids())
 }
 
 fn Game.booked_ids(self) -> List<OrderId> { @timetable.map(timing => timing.id) }

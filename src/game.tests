@@ -27,7 +27,7 @@ test "it ends for each of the five patches, with nothing else to end it" {
   var game = Game.new(after(kitchen_with(orders), [:start(0, mine), :start(1, patch)]))
   _ = game.stand_by()
   expect game.kitchen.now() == rested_at + 1
-  expect game.kitchen.is_free(patch) and not cues.is_needed(game.kitchen, :player)
+  expect game.kitchen.is_free(patch) and not calls.is_called(game.kitchen, :player)
 }
 
 test "it ends when a steak is smoked, and has to move to be in time" {
@@ -73,7 +73,7 @@ test "waiting, turning, waiting and resting earns the full tip on any grade and 
   var game = Game.new(kitchen_with([Order { grade: each(Grade.all), due: 100, tip: 10 }]))
   _ = game.play(:start(0, each(Patch.all)))
   for action in [Action.turn(0), :rest(0)] {
-    if not cues.is_needed(game.kitchen, :player) { _ = game.stand_by() }
+    if not calls.is_called(game.kitchen, :player) { _ = game.stand_by() }
     _ = game.play(action)
   }
 
@@ -484,7 +484,7 @@ fn check_go(edit game: Game) {
     events = by_hand.stand_by()
     step = by_hand.due_step()
     booked = by_hand.timetable.map(timing => timing.id)
-    if cues.is_needed(by_hand.kitchen, :player, booked) { step = none }
+    if calls.is_called(by_hand.kitchen, :player, booked) { step = none }
     if step is some(due) and would_call(by_hand, seconds_for(due)) { step = none }
   }
 

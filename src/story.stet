@@ -1,8 +1,8 @@
 // Says in words what has happened in the kitchen.
 import ./board { dollars, name_of, ticket }
 import ./bookings { Objection }
-import ./cues
 import ./grill { Patch, Steak }
+import ./heat_needs
 import ./kitchen { Action, Cook, Kitchen, Refusal, order_ids }
 import ./orders { Order, OrderId, fine }
 
@@ -60,11 +60,11 @@ fn deed(kitchen: Kitchen, action: Action) -> Text? {
 fn hogged(kitchen: Kitchen, action: Action) -> Text? {
   :start(taker, patch) | :move(taker, patch) = action else return none
   if kitchen.statuses[taker].patch()?.heat == patch.heat { return none }  // It frees one as good.
-  if kitchen.next_cook() != :computer or not cues.depends_on(kitchen, :player, patch) {
+  if kitchen.next_cook() != :computer or not heat_needs.depends_on(kitchen, :player, patch) {
     return none
   }
 
-  needing = cues.steaks_needing(kitchen, :player, patch).map(id => ticket(id))
+  needing = heat_needs.steaks_needing(kitchen, :player, patch).map(id => ticket(id))
   "You needed that patch for {needing.join(" and ")}, and Remy knows it."
 }
 

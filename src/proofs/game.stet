@@ -13,7 +13,7 @@ spec fn Game.has_last_chance(self) -> Bool {
 spec fn Game.is_quiet_during(self, action: Action) -> Bool {
   every id: OrderId {
     if not is_booked(@timetable, id) and @kitchen.steak_of(:player, id) is some(on) {
-      not cues.calls_within(@kitchen.orders[id], on, @kitchen.now(), seconds_for(action))
+      not calls.calls_within(@kitchen.orders[id], on, @kitchen.now(), seconds_for(action))
     }
   }
 }
