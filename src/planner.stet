@@ -1,4 +1,4 @@
-// Searches for a schedule for the steaks that a cook has on the grill. It books one steak at a
+// Searches for a schedule for the steaks that a cook has on the grill. It plans one steak at a
 // time, with at most one move and one turn for each, so it can miss a schedule that exists.
 import ./grill { Patch, Steak }
 import ./kitchen { Action, Cook, Grilling, Kitchen, order_ids, seconds_for }
@@ -23,11 +23,11 @@ pub fn plan(kitchen: Kitchen, cook: Cook, max_flaws: Int) -> Schedule {
   prove every id: OrderId { order_ids.count_of(id) == 1 }
   prove every id in ids { ids.count_of(id) == 1 }
 
-  // Whichever steak is booked first gets its pick of the cook's time, so each has a go at that.
+  // Whichever steak is planned first gets its pick of the cook's time, so each has a go at that.
   drafts = List.filled_by(ids.size, first => {
     prove ids == ids[..first] + ids[first..]
     prove is_permutation(ids[first..] + ids[..first], ids)
-    book_in_order(kitchen, cook, ids[first..] + ids[..first], max_flaws)
+    plan_in_order(kitchen, cook, ids[first..] + ids[..first], max_flaws)
   })
 
   drafts.max_by(draft => tips_after(kitchen, cook, draft)) else []
@@ -38,11 +38,11 @@ fn tips_after(kitchen: Kitchen, cook: Cook, steps: [Step]) -> Int {
 
   rehearsed = rehearse(kitchen, cook, steps)
   prove rehearsed is not none  // The claims that nothing panics need this spelled out.
-  end = rehearsed else panic("the planner only books steps that are allowed")
+  end = rehearsed else panic("the planner only chooses steps that are allowed")
   end.tips(cook)
 }
 
-fn book_in_order(kitchen: Kitchen, cook: Cook, ids: [OrderId], max_flaws: Int) -> Schedule {
+fn plan_in_order(kitchen: Kitchen, cook: Cook, ids: [OrderId], max_flaws: Int) -> Schedule {
   proved require every id in ids {
     ids.count_of(id) == 1 and kitchen.steak_of(cook, id) is not none
   }
@@ -50,32 +50,32 @@ fn book_in_order(kitchen: Kitchen, cook: Cook, ids: [OrderId], max_flaws: Int) -
   claim can_follow(kitchen, cook, result)
   claim has_no_claims(result)
 
-  var booked = Schedule()
+  var planned = Schedule()
   for done, id in ids {
-    // The steps so far go together, and none of them is for a steak that's still to be booked.
-    invariant is_sound(outlook_of(kitchen, cook), booked)
-    invariant every step in booked {
+    // The steps so far go together, and none of them is for a steak that's still to be planned.
+    invariant is_sound(outlook_of(kitchen, cook), planned)
+    invariant every step in planned {
       every later in ids[done..] { not names(step, later) }
     }
 
     on = kitchen.steak_of(cook, id) else panic("the ids are those of the cook's steaks")
     for flaws in 0..=max_flaws {
-      search = Search { kitchen, id, on, booked, max_flaws: flaws }
+      search = Search { kitchen, id, on, planned, max_flaws: flaws }
       if search.run() is some(steps) {
         proof an_answer_keeps_it_sound(search, steps)
-        booked.append(steps)
+        planned.append(steps)
         break
       }
     }
   }
 
-  sorted = booked.sorted_by(step => step.at)
+  sorted = planned.sorted_by(step => step.at)
   proof sound_steps_can_be_followed(outlook_of(kitchen, cook), sorted)
   sorted
 }
 
-// The search for one steak's steps, around those that are already booked for other steaks.
-type Search { kitchen: read Kitchen, id: OrderId, on: Grilling, booked: [Step], max_flaws: Int }
+// The search for one steak's steps, around those that are already planned for other steaks.
+type Search { kitchen: read Kitchen, id: OrderId, on: Grilling, planned: [Step], max_flaws: Int }
   claim @kitchen.steak_of(@on.cook, @id) == @on
 
 // Prefers to leave the steak where it is, and then to have it done soonest.
@@ -90,7 +90,7 @@ fn Search.run(self) -> Schedule? {
 
   var moves = Schedule()
   for patch in Patch.all {
-    invariant every move in moves { move.action is :move(_, _) and @may_book(move) }
+    invariant every move in moves { move.action is :move(_, _) and @may_plan(move) }
 
     free_from = @free_from(patch) else continue
     for at in max(ready, free_from)..due { moves.push(Step { at, action: :move(@id, patch) }) }
@@ -110,19 +110,20 @@ fn Search.run(self) -> Schedule? {
 fn Search.free_from(self, patch: Patch) -> Int? {
   claim if result is some(second) { @is_free_by(patch, second) }
 
-  if @booked.any(step => step.action is :move(_, to) and to == patch) { return none }
+  if @planned.any(step => step.action is :move(_, to) and to == patch) { return none }
   holder = order_ids.first_where(id => @kitchen.statuses[id].patch() == patch) else return 0
-  leaves = try @booked.first_where(step => step.action is :move(id, _) | :rest(id) and id == holder)
+  leaves =
+    try @planned.first_where(step => step.action is :move(id, _) | :rest(id) and id == holder)
   leaves.at
 }
 
 // Takes steps that end with the rest, and adds a turn if they need one. Returns none if they clash
-// with what's booked, or the steak would have too many flaws.
+// with what's planned, or the steak would have too many flaws.
 fn Search.complete(self, steps: [Step]) -> Schedule? {
   proved require steps.size > 0
     and is_in_order(steps)
     and have_no_clash(steps)
-    and every step in steps { @may_book(step) }
+    and every step in steps { @may_plan(step) }
   proved require every step in steps {
     step.action is not :rest(_) or step == steps[steps.size - 1]
   }
@@ -133,12 +134,12 @@ fn Search.complete(self, steps: [Step]) -> Schedule? {
   steak = @steak_after(steps)
   flaws = order.heat_flaws(steak)
   if order.sends_back(steak) or flaws > @max_flaws { return none }
-  if not steps.all(step => fits(step, @booked)) { return none }
+  if not steps.all(step => has_hands_free(step, @planned)) { return none }
   if steak.is_even() or flaws < @max_flaws { return copy steps }
 
   for at in @kitchen.clock(@on.cook)..steps[steps.size - 1].at {
     turn = Step { at, action: :turn(@id) }
-    if not fits(turn, steps) or not fits(turn, @booked) { continue }
+    if not has_hands_free(turn, steps) or not has_hands_free(turn, @planned) { continue }
     with_turn = (steps + [turn]).sorted_by(step => step.at)
     if @steak_after(with_turn).is_even() { return with_turn }
   }
@@ -166,7 +167,7 @@ fn Search.steak_after(self, steps: [Step]) -> Steak {
 fn end_of(step: Step) -> Int { step.at + seconds_for(step.action) }
 
 // Whether the cook's hands are free for the whole step.
-fn fits(step: Step, others: [Step]) -> Bool {
+fn has_hands_free(step: Step, others: [Step]) -> Bool {
   claim result == is_apart(step, others)
 
   others.all(other => end_of(step) <= other.at or end_of(other) <= step.at)

@@ -1,4 +1,4 @@
-// Why every schedule that the planner books can be followed.
+// Why every schedule that the planner finds can be followed.
 part of planner
 
 spec fn names(step: Step, id: Int) -> Bool {
@@ -43,7 +43,7 @@ spec fn have_no_clash(steps: [Step]) -> Bool {
   }
 }
 
-// What's true of the booked steps, in whatever order they're listed.
+// What's true of the planned steps, in whatever order they're listed.
 spec fn is_sound(outlook: Outlook, steps: [Step]) -> Bool {
   have_no_clash(steps) and every step in steps {
     is_timely(outlook, step) and is_cleared(outlook, steps, step)
@@ -74,17 +74,17 @@ proof fn sound_steps_can_be_followed(outlook: Outlook, steps: [Step]) {
   }
 }
 
-// Whether this is a step for the search's steak that goes with those that are booked.
-spec fn Search.may_book(self, step: Step) -> Bool {
+// Whether this is a step for the search's steak that goes with those that are planned.
+spec fn Search.may_plan(self, step: Step) -> Bool {
   names(step, @id)
     and @kitchen.clock(@on.cook) <= step.at <= @kitchen.orders[@id].due
     and if step.action is :move(_, patch) { @is_free_by(patch, step.at) } else { true }
 }
 
 spec fn Search.is_free_by(self, patch: Patch, second: Int) -> Bool {
-  (every step in @booked { not takes(step, patch) }) and every holder in 0..order_count {
+  (every step in @planned { not takes(step, patch) }) and every holder in 0..order_count {
     if @kitchen.statuses[holder].patch() == patch {
-      any other in @booked { lifts(other, holder) and other.at <= second }
+      any other in @planned { lifts(other, holder) and other.at <= second }
     }
   }
 }
@@ -94,19 +94,19 @@ spec fn is_apart(step: Step, others: [Step]) -> Bool {
 }
 
 spec fn Search.is_answer(self, steps: [Step]) -> Bool {
-  have_no_clash(steps) and every step in steps { @may_book(step) and is_apart(step, @booked) }
+  have_no_clash(steps) and every step in steps { @may_plan(step) and is_apart(step, @planned) }
 }
 
 proof fn an_answer_keeps_it_sound(search: Search, steps: [Step]) {
   require search.kitchen.steak_of(search.on.cook, search.id) is not none
-  require is_sound(outlook_of(search.kitchen, search.on.cook), search.booked)
-  require every step in search.booked { not names(step, search.id) }
+  require is_sound(outlook_of(search.kitchen, search.on.cook), search.planned)
+  require every step in search.planned { not names(step, search.id) }
   require search.is_answer(steps)
 
-  claim is_sound(outlook_of(search.kitchen, search.on.cook), search.booked + steps)
+  claim is_sound(outlook_of(search.kitchen, search.on.cook), search.planned + steps)
 
   outlook = outlook_of(search.kitchen, search.on.cook)
-  prove every step in steps { not search.booked.has(step) }
+  prove every step in steps { not search.planned.has(step) }
 
-  prove every step in steps { is_cleared(outlook, search.booked, step) }
+  prove every step in steps { is_cleared(outlook, search.planned, step) }
 }
