@@ -1,7 +1,7 @@
 // The player's bookings, and the schedule that's planned for them.
 import ./grill { Patch, is_in_letter_order }
 import ./kitchen { Action, Kitchen, order_ids }
-import ./needs
+import ./clashes
 import ./orders { OrderId, order_count }
 import ./outlook { outlook_of }
 import ./timetable {

@@ -1,6 +1,6 @@
 // Chooses a timing for each steak, so that no two clash. Five steaks can have thousands of timings
 // each, which is far too many to try in every combination.
-import ./needs { clash, is_in_the_way, needs_of, needs_of_all }
+import ./clashes { clash, clashes_with_step, footprint_of, shared_footprint }
 import ./timings { StepKind, Timing }
 
 part proofs/timetable
@@ -163,7 +163,7 @@ fn best_split(choices: Choices, clashing: [Int], dead_ends: [Split]) -> Split? {
     for step in StepKind.all {
       (by_second, spread) = midpoint(choices[steak], step) else continue
       is_clashing = clashing.any(other => {
-        other != steak and is_in_the_way(choices[other][0], choices[steak][0], step)
+        other != steak and clashes_with_step(choices[other][0], choices[steak][0], step)
       })
 
       times_stuck = dead_ends.count(split => split.steak == steak and split.step == step)
@@ -229,7 +229,8 @@ fn is_by(timing: Timing, step: StepKind, second: Int) -> Bool {
 // The steaks have no timings left that could go together.
 data Stuck {}
 
-// Drops each timing that clashes with what another steak needs in any case, until there are none.
+// Drops each timing that clashes with what another steak takes up in any case, until there are
+// none.
 fn narrowed(take choices: Choices) -> Choices {
   claim if succeeds {
     is_within(result, old choices) and total(result) <= total(old choices)
@@ -254,13 +255,13 @@ fn narrowed(take choices: Choices) -> Choices {
       invariant is_narrowing(choices, old choices) and total(choices) + Int(has_dropped) <= before
 
       spec rivals = choices[rival]
-      certain = needs_of_all(choices[rival])
+      certain = shared_footprint(choices[rival])
       for steak in 0..choices.size {
         invariant is_narrowing(choices, old choices) and total(choices) + Int(has_dropped) <= before
         invariant choices[rival] == rivals
 
         if steak == rival { continue }
-        kept = choices[steak].filter(timing => not needs_of(timing).clashes(certain))
+        kept = choices[steak].filter(timing => not footprint_of(timing).overlaps(certain))
         prove every other: Timetable {
           if is_answer(other, choices) { kept.has(other[steak]) }
         }

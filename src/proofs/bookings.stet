@@ -34,9 +34,9 @@ spec fn are_choices_for(kitchen: Kitchen, bookings: [Booking], choices: [List<Ti
 proof fn steaks_clash(kitchen: Kitchen, a: Timing, b: Timing) {
   require pays(outlook_of(kitchen, :player), a), pays(outlook_of(kitchen, :player), b), a.id != b.id
 
-  claim needs.clash(a, b) == not (makes_way(a, b) and makes_way(b, a))
+  claim clashes.clash(a, b) == not (makes_way(a, b) and makes_way(b, a))
 
-  needs.a_clash_is_in_the_way(a, b)
+  clashes.a_clash_is_not_making_way(a, b)
 }
 
 proof fn answers_work(
@@ -76,7 +76,7 @@ proof fn what_works_is_an_answer(
   if works_for(kitchen, bookings, timetable) {
     prove every at in 0..bookings.size { is_choice(kitchen, bookings, bookings[at], timetable[at]) }
     prove every a in 0..timetable.size {
-      every b in 0..timetable.size { a == b or not needs.clash(timetable[a], timetable[b]) }
+      every b in 0..timetable.size { a == b or not clashes.clash(timetable[a], timetable[b]) }
     } by {
       if a != b { steaks_clash(kitchen, timetable[a], timetable[b]) }
     }

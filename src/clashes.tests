@@ -19,10 +19,10 @@ test "a steak can use a patch before another gets there" {
   expect not clash(mover, Timing { ..stayer, finish: :b, move_at: 0, rest_at: 16 })
 }
 
-test "two timings share the need for a gap between them" {
+test "two timings share a footprint across the gap between them" {
   early = Timing { ..mover, move_at: 14, rest_at: 24 }
   late = Timing { ..mover, move_at: 34, rest_at: 44 }
-  both = needs_of(early).shared(needs_of(late))
-  expect both.clashes(needs_of(Timing { ..stayer, finish: :b, move_at: 20, rest_at: 38 }))
-  expect not both.clashes(needs_of(Timing { ..stayer, finish: :b, move_at: 28, rest_at: 38 }))
+  both = footprint_of(early).shared(footprint_of(late))
+  expect both.overlaps(footprint_of(Timing { ..stayer, finish: :b, move_at: 20, rest_at: 38 }))
+  expect not both.overlaps(footprint_of(Timing { ..stayer, finish: :b, move_at: 28, rest_at: 38 }))
 }
