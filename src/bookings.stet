@@ -41,9 +41,9 @@ pub spec fn can_work(kitchen: Kitchen, bookings: [Booking]) -> Bool {
 }
 
 pub type Objection =
-  | no_fit(OrderId)      // No schedule works with the patches that were named.
-  | no_way(OrderId)      // None works with any patches.
-  | needs_move(OrderId)  // An open order fits, but not on a single patch.
+  | no_fit_that_way(OrderId)        // No schedule works with the patches that were named.
+  | no_fit_at_all(OrderId)          // None works with any patches.
+  | fits_only_with_a_move(OrderId)  // An open order fits, but not on a single patch.
   | not_booked(OrderId)
   | nothing_booked
 
@@ -87,7 +87,7 @@ pub fn step_at(timetable: Timetable, second: Int) -> Action? {
 }
 
 // Whether any schedule works for the bookings.
-pub fn fit(kitchen: Kitchen, bookings: [Booking]) -> Bool {
+pub fn are_workable(kitchen: Kitchen, bookings: [Booking]) -> Bool {
   proved require is_in_number_order(bookings)
 
   claim result == can_work(kitchen, bookings)
@@ -104,7 +104,7 @@ pub fn finishes_for(kitchen: Kitchen, bookings: [Booking], id: OrderId) -> List<
     result.has(finish) == can_work(kitchen, with_booking(bookings, Booking { id, finish }))
   }
 
-  Patch.all.filter(finish => fit(kitchen, with_booking(bookings, Booking { id, finish })))
+  Patch.all.filter(finish => are_workable(kitchen, with_booking(bookings, Booking { id, finish })))
 }
 
 // Of the schedules that work, the one that's soonest for the lowest-numbered steak, and so on.

@@ -25,7 +25,8 @@ test "a booked steak's patch is free once it's been rested" {
 
 test "two steaks can't swap patches" {
   kitchen = after(kitchen_with([slow, slow]), [:start(0, :d), :wait(99), :start(1, :e)])
-  expect not fit(kitchen, booked([(0, :e), (1, :d)])) and fit(kitchen, booked([(0, :e), (1, :b)]))
+  expect not are_workable(kitchen, booked([(0, :e), (1, :d)]))
+    and are_workable(kitchen, booked([(0, :e), (1, :b)]))
 }
 
 fn steps_of(timetable: Timetable) -> List<Step> {
@@ -89,7 +90,7 @@ test "the schedule is the first that pays in full when it's played out" (seed: I
 
     expected = first_that_pays(kitchen, choices, [])
     expect timetable_for(kitchen, bookings) == expected
-    expect fit(kitchen, bookings) == (expected is not none)
+    expect are_workable(kitchen, bookings) == (expected is not none)
     return
   }
 }
@@ -118,7 +119,7 @@ fn best_by_trial(kitchen: Kitchen, bookings: [Booking]) -> List<OrderId> {
     ids = set.map(booking => booking.id)
     lead = ids.sum(id => Int(kitchen.orders[id].tip)) - best.sum(id => Int(kitchen.orders[id].tip))
     wins_tie = order_ids.first_where(id => ids.has(id) != best.has(id)) is some(id) and ids.has(id)
-    if (lead > 0 or (lead == 0 and wins_tie)) and fit(kitchen, set) { best = ids }
+    if (lead > 0 or (lead == 0 and wins_tie)) and are_workable(kitchen, set) { best = ids }
   }
 
   best

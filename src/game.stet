@@ -122,7 +122,7 @@ pub fn Game.play(edit self, action: Action, booking: Booking? = none) -> List<Te
   if booking is some(added) { wanted = with_booking(wanted, added) }
   wanted = bookings_after(wanted, action, @kitchen)
   proof if is_going_to_plan and not has_taken_a_patch(old @kitchen, @kitchen, @timetable) {
-    bookings.they_still_fit(old @kitchen, action, @kitchen, @timetable, wanted)
+    bookings.they_still_work(old @kitchen, action, @kitchen, @timetable, wanted)
   }
 
   events + replan(edit @timetable, @kitchen, wanted)
@@ -170,11 +170,14 @@ pub fn Game.book(edit self, id: OrderId, patch: Patch, finish: Patch?) -> List<T
   booking = Booking { id, finish: finish else patch }
   wanted = with_booking(bookings_in(@timetable), booking)
   if @kitchen.steak_of(:player, id) is some(on) and (finish is none or on.patch == patch) {
-    @timetable = bookings.timetable_for(@kitchen, wanted) else fail Objection.no_fit(id)
+    @timetable = bookings.timetable_for(@kitchen, wanted) else fail Objection.no_fit_that_way(id)
     return []
   }
 
-  if not bookings.fit(after_claim(@kitchen, id, patch), wanted) { fail Objection.no_fit(id) }
+  if not bookings.are_workable(after_claim(@kitchen, id, patch), wanted) {
+    fail Objection.no_fit_that_way(id)
+  }
+
   @play(:start(id, patch), booking)
 }
 
@@ -198,7 +201,11 @@ pub fn Game.book_anywhere(edit self, id: OrderId) -> List<Text> {
 
   // The player is told that it doesn't fit only when no schedule works, with any patches at all.
   claim if fails Objection(_) {
-    if before.has_any_way(id) { fails Objection.needs_move(_) } else { fails Objection.no_way(_) }
+    if before.has_any_way(id) {
+      fails Objection.fits_only_with_a_move(_)
+    } else {
+      fails Objection.no_fit_at_all(_)
+    }
   }
 
   @book(id, @patch_for(id), none)
@@ -211,16 +218,20 @@ fn Game.patch_for(self, id: OrderId) -> Patch {
   claim (fails Refusal(_))
     == (@kitchen.statuses[id] != :open and @kitchen.steak_of(:player, id) is none)
   claim if fails Objection(_) {
-    if @has_any_way(id) { fails Objection.needs_move(_) } else { fails Objection.no_way(_) }
+    if @has_any_way(id) {
+      fails Objection.fits_only_with_a_move(_)
+    } else {
+      fails Objection.no_fit_at_all(_)
+    }
   }
 
   ways = @ways_to_book(id)
   if ways.first_where(((start, finishes)) => finishes.has(start)) is some(way) { return way.0 }
 
   // Any way that's left has a move, and an open order would need two patches named for that.
-  moving = ways.first_where(way => not way.1.is_empty()) else fail Objection.no_way(id)
+  moving = ways.first_where(way => not way.1.is_empty()) else fail Objection.no_fit_at_all(id)
   prove @has_way(id, moving.0, moving.1[0])
-  if @kitchen.statuses[id] == :open { fail Objection.needs_move(id) }
+  if @kitchen.statuses[id] == :open { fail Objection.fits_only_with_a_move(id) }
   moving.1[0]
 }
 

@@ -377,9 +377,9 @@ fn check_book_anywhere(game: Game, id: OrderId) {
   if game.kitchen.statuses[id] != :open and game.kitchen.steak_of(:player, id) is none {
     expect chosen.book_anywhere(id) fails Refusal.not_open(_)
   } else if Patch.all.any(start => Patch.all.any(finish => accepts(game, id, start, finish))) {
-    expect chosen.book_anywhere(id) fails Objection.needs_move(_)
+    expect chosen.book_anywhere(id) fails Objection.fits_only_with_a_move(_)
   } else {
-    expect chosen.book_anywhere(id) fails Objection.no_way(_)
+    expect chosen.book_anywhere(id) fails Objection.no_fit_at_all(_)
   }
 
   expect chosen == game
@@ -409,7 +409,7 @@ test "an open order doesn't fit when no patch is free" {
   late = Order { ..medium, due: 100 }
   claims: List<Action> = Patch.all.map(patch => :start(Int(patch), patch))
   var game = Game.new(after(kitchen_with([late; 6]), claims + [:wait(6)]))
-  expect game.book_anywhere(5) fails Objection.no_way(5)
+  expect game.book_anywhere(5) fails Objection.no_fit_at_all(5)
 }
 
 // Why a plain wait that was at `before` a second ago should end now, going by the board.

@@ -91,7 +91,7 @@ pub fn ways_to_book(id: OrderId, ways: [(Patch, List<Patch>)]) -> List<Text> {
     "{ticket(id)}: start on {start.letter}, finish on {letters}"
   })
 
-  if lines.is_empty() { [explain_objection(:no_way(id))] } else { lines }
+  if lines.is_empty() { [explain_objection(:no_fit_at_all(id))] } else { lines }
 }
 
 pub fn explain(refusal: Refusal) -> Text {
@@ -105,9 +105,10 @@ pub fn explain(refusal: Refusal) -> Text {
 
 pub fn explain_objection(objection: Objection) -> Text {
   match objection {
-    :no_fit(id) => "{ticket(id)} doesn't fit that way."
-    :no_way(id) => "{ticket(id)} doesn't fit."
-    :needs_move(id) => "{ticket(id)} fits only with a move. Type fit {id + 1} for the ways."
+    :no_fit_that_way(id) => "{ticket(id)} doesn't fit that way."
+    :no_fit_at_all(id) => "{ticket(id)} doesn't fit."
+    :fits_only_with_a_move(id) =>
+      "{ticket(id)} fits only with a move. Type fit {id + 1} for the ways."
     :not_booked(id) => "{ticket(id)} isn't booked."
     :nothing_booked => "Nothing is booked."
   }

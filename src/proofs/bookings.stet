@@ -95,7 +95,7 @@ proof fn either_can_be_filtered(kitchen: Kitchen, timetable: Timetable) {
 }
 
 // What's left of a schedule is one that works for the bookings that are left.
-pub proof fn they_still_fit(
+pub proof fn they_still_work(
   before: Kitchen,
   action: Action,
   after: Kitchen,
