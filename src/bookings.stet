@@ -1,15 +1,15 @@
-// The player's bookings, and the schedule that's planned for them.
+// The player's bookings, and the timings that are chosen for them.
 import ./grill { Patch, is_in_letter_order }
 import ./kitchen { Action, Kitchen, order_ids }
 import ./clashes
 import ./orders { OrderId, order_count }
 import ./outlook { outlook_of }
-import ./timetable {
-  Choices, Timetable, beats_at, differ_only_in_seconds, find, is_answer, soonest,
+import ./timing_search {
+  Choices, BookedTimings, beats_at, differ_only_in_seconds, find, is_answer, soonest,
 }
 import ./timings { Timing, timings_for }
 import ./workable {
-  has_step_at, has_taken_a_patch, is_a_turn_later, is_on_schedule, is_step, makes_way, pays,
+  has_step_at, has_taken_a_patch, is_a_turn_later, keeps_to_timings, is_step, makes_way, pays,
   remainder, waits_for_holders, works,
 }
 
@@ -25,30 +25,30 @@ pub spec fn is_in_number_order(bookings: [Booking]) -> Bool {
   }
 }
 
-// Whether this is a schedule for just these bookings, and it works.
-pub spec fn works_for(kitchen: Kitchen, bookings: [Booking], timetable: [Timing]) -> Bool {
-  is_for(bookings, timetable) and works(outlook_of(kitchen, :player), timetable)
+// Whether these timings are for just these bookings, and they work.
+pub spec fn works_for(kitchen: Kitchen, bookings: [Booking], booked: [Timing]) -> Bool {
+  is_for(bookings, booked) and works(outlook_of(kitchen, :player), booked)
 }
 
-pub spec fn is_for(bookings: [Booking], timetable: [Timing]) -> Bool {
-  timetable.size == bookings.size and every at in 0..bookings.size {
-    timetable[at].id == bookings[at].id and timetable[at].finish == bookings[at].finish
+pub spec fn is_for(bookings: [Booking], booked: [Timing]) -> Bool {
+  booked.size == bookings.size and every at in 0..bookings.size {
+    booked[at].id == bookings[at].id and booked[at].finish == bookings[at].finish
   }
 }
 
 pub spec fn can_work(kitchen: Kitchen, bookings: [Booking]) -> Bool {
-  any timetable: Timetable { works_for(kitchen, bookings, timetable) }
+  any booked: BookedTimings { works_for(kitchen, bookings, booked) }
 }
 
 pub type Objection =
-  | no_fit_that_way(OrderId)        // No schedule works with the patches that were named.
-  | no_fit_at_all(OrderId)          // None works with any patches.
+  | no_fit_that_way(OrderId)        // No timings work with the patches that were named.
+  | no_fit_at_all(OrderId)          // None work with any patches.
   | fits_only_with_a_move(OrderId)  // An open order fits, but not on a single patch.
   | not_booked(OrderId)
   | nothing_booked
 
-pub fn bookings_in(timetable: Timetable) -> List<Booking> {
-  timetable.map(timing => Booking { id: timing.id, finish: timing.finish })
+pub fn bookings_in(booked: BookedTimings) -> List<Booking> {
+  booked.map(timing => Booking { id: timing.id, finish: timing.finish })
 }
 
 // The booking takes the place of any earlier one for its steak.
@@ -74,19 +74,19 @@ pub fn bookings_after(bookings: [Booking], action: Action, kitchen: Kitchen) -> 
 }
 
 // The booked step that's to be taken in this second.
-pub fn step_at(timetable: Timetable, second: Int) -> Action? {
+pub fn step_at(booked: BookedTimings, second: Int) -> Action? {
   claim if result is some(action) {
-    any timing in timetable { is_step(timing, second, action) }
+    any timing in booked { is_step(timing, second, action) }
   }
 
   claim if result is none {
-    every timing in timetable { not has_step_at(timing, second) }
+    every timing in booked { not has_step_at(timing, second) }
   }
 
-  timetable.flat_map(timing => timing.steps()).first_where(step => step.at == second)?.action
+  booked.flat_map(timing => timing.steps()).first_where(step => step.at == second)?.action
 }
 
-// Whether any schedule works for the bookings.
+// Whether any timings work for the bookings.
 pub fn are_workable(kitchen: Kitchen, bookings: [Booking]) -> Bool {
   proved require is_in_number_order(bookings)
 
@@ -107,12 +107,12 @@ pub fn finishes_for(kitchen: Kitchen, bookings: [Booking], id: OrderId) -> List<
   Patch.all.filter(finish => are_workable(kitchen, with_booking(bookings, Booking { id, finish })))
 }
 
-// Of the schedules that work, the one that's soonest for the lowest-numbered steak, and so on.
-pub fn timetable_for(kitchen: Kitchen, bookings: [Booking]) -> Timetable? {
+// Of the timings that work, those that are soonest for the lowest-numbered steak, and so on.
+pub fn soonest_timings(kitchen: Kitchen, bookings: [Booking]) -> BookedTimings? {
   proved require is_in_number_order(bookings)
 
   claim if result is some(best) { works_for(kitchen, bookings, best) }
-  claim every other: Timetable {
+  claim every other: BookedTimings {
     if works_for(kitchen, bookings, other) {
       result is some(best) and every steak in 0..best.size { not beats_at(other, best, steak) }
     }
@@ -121,24 +121,22 @@ pub fn timetable_for(kitchen: Kitchen, bookings: [Booking]) -> Timetable? {
   soonest(choices_for(kitchen, bookings))
 }
 
-// The schedule for all the bookings, or if none works, for the best-paid set of them that does.
-pub fn best_timetable(kitchen: Kitchen, bookings: [Booking]) -> Timetable {
+// The timings for all the bookings, or if none work, for the best-paid set that has some.
+pub fn best_paid_timings(kitchen: Kitchen, bookings: [Booking]) -> BookedTimings {
   proved require is_in_number_order(bookings)
 
   claim works(outlook_of(kitchen, :player), result) and is_in_number_order(bookings_in(result))
   claim every booking in bookings_in(result) { bookings.has(booking) }
 
-  // No booking is lost while a schedule works for them all.
+  // No booking is lost while some timings work for them all.
   claim if can_work(kitchen, bookings) { is_for(bookings, result) }
 
-  if timetable_for(kitchen, bookings) is some(timetable) { return timetable }
+  if soonest_timings(kitchen, bookings) is some(booked) { return booked }
 
   // Every set has to be tried, since a steak that's left out then holds its patch. The sort keeps
   // the order of sets with level tips.
   for set in subsets(bookings).sorted_by(set => -tips_for(kitchen, set)) {
-    if set.size < bookings.size and timetable_for(kitchen, set) is some(timetable) {
-      return timetable
-    }
+    if set.size < bookings.size and soonest_timings(kitchen, set) is some(booked) { return booked }
   }
 
   []
@@ -172,19 +170,19 @@ fn choices_for(kitchen: Kitchen, bookings: [Booking]) -> Choices {
   proved require is_in_number_order(bookings)
 
   claim differ_only_in_seconds(result)
-  claim every timetable: Timetable {
-    is_answer(timetable, result) == works_for(kitchen, bookings, timetable)
+  claim every booked: BookedTimings {
+    is_answer(booked, result) == works_for(kitchen, bookings, booked)
   }
 
   choices = bookings.map(booking => {
     timings_for(kitchen, booking.id, booking.finish, free_from(kitchen, bookings, booking.finish))
   })
 
-  prove every timetable: Timetable {
-    is_answer(timetable, choices) == works_for(kitchen, bookings, timetable)
+  prove every booked: BookedTimings {
+    is_answer(booked, choices) == works_for(kitchen, bookings, booked)
   } by {
-    answers_work(kitchen, bookings, choices, timetable)
-    what_works_is_an_answer(kitchen, bookings, choices, timetable)
+    answers_work(kitchen, bookings, choices, booked)
+    what_works_is_an_answer(kitchen, bookings, choices, booked)
   }
 
   choices

@@ -4,7 +4,7 @@ import ./kitchen { Action, seconds_for }
 import ./orders { Grade, Order, deal }
 import ./schedule { Step, finishes, rehearse }
 
-fn booked(pairs: [(OrderId, Patch)]) -> List<Booking> {
+fn bookings_of(pairs: [(OrderId, Patch)]) -> List<Booking> {
   pairs.map(((id, finish)) => Booking { id, finish })
 }
 
@@ -14,27 +14,27 @@ test "a steak that isn't booked holds its patch through its due second, whoever'
   opening =
     each<List<Action>>([:start(0, :d), :start(1, :a)], [:start(0, :d), :wait(99), :start(1, :a)])
   kitchen = after(kitchen_with([slow, Order { ..medium, due: 40 }]), opening)
-  expect timetable_for(kitchen, booked([(0, :a)]))?.first()?.move_at == 41
+  expect soonest_timings(kitchen, bookings_of([(0, :a)]))?.first()?.move_at == 41
 }
 
 test "a booked steak's patch is free once it's been rested" {
   kitchen = after(kitchen_with([slow, medium]), [:start(0, :d), :wait(99), :start(1, :a)])
-  timetable = timetable_for(kitchen, booked([(0, :a), (1, :a)])) else panic("they fit")
-  expect (timetable[1].rest_at, timetable[0].move_at else 0) == (23, 27)
+  booked = soonest_timings(kitchen, bookings_of([(0, :a), (1, :a)])) else panic("they fit")
+  expect (booked[1].rest_at, booked[0].move_at else 0) == (23, 27)
 }
 
 test "two steaks can't swap patches" {
   kitchen = after(kitchen_with([slow, slow]), [:start(0, :d), :wait(99), :start(1, :e)])
-  expect not are_workable(kitchen, booked([(0, :e), (1, :d)]))
-    and are_workable(kitchen, booked([(0, :e), (1, :b)]))
+  expect not are_workable(kitchen, bookings_of([(0, :e), (1, :d)]))
+    and are_workable(kitchen, bookings_of([(0, :e), (1, :b)]))
 }
 
-fn steps_of(timetable: Timetable) -> List<Step> {
-  timetable.flat_map(timing => timing.steps()).sorted_by(step => step.at)
+fn steps_of(booked: BookedTimings) -> List<Step> {
+  booked.flat_map(timing => timing.steps()).sorted_by(step => step.at)
 }
 
 // The model: tries each steak's timings in order, and plays every combination out in the kitchen.
-fn first_that_pays(kitchen: Kitchen, choices: Choices, chosen: Timetable) -> Timetable? {
+fn first_that_pays(kitchen: Kitchen, choices: Choices, chosen: BookedTimings) -> BookedTimings? {
   steps = steps_of(chosen)
   for at in 1..steps.size {
     if steps[at - 1].at + seconds_for(steps[at - 1].action) > steps[at].at { return none }
@@ -78,7 +78,7 @@ fn random_bookings(kitchen: Kitchen, edit rng: random.Rng) -> List<Booking> {
   })
 }
 
-test "the schedule is the first that pays in full when it's played out" (seed: Int) {
+test "the booked timings are the first that pay in full when they're played out" (seed: Int) {
   var rng = random.new(seed)
   loop {
     kitchen = busy_kitchen(edit rng)
@@ -89,14 +89,14 @@ test "the schedule is the first that pays in full when it's played out" (seed: I
     if combinations > 100_000 { continue }  // The model could take minutes.
 
     expected = first_that_pays(kitchen, choices, [])
-    expect timetable_for(kitchen, bookings) == expected
+    expect soonest_timings(kitchen, bookings) == expected
     expect are_workable(kitchen, bookings) == (expected is not none)
     return
   }
 }
 
 fn kept(kitchen: Kitchen, bookings: [Booking]) -> List<OrderId> {
-  best_timetable(kitchen, bookings).map(timing => timing.id)
+  best_paid_timings(kitchen, bookings).map(timing => timing.id)
 }
 
 test "of two steaks that can't both have a patch, the better paid is kept, or else the first" {
@@ -104,7 +104,7 @@ test "of two steaks that can't both have a patch, the better paid is kept, or el
   seared = Order { ..medium, wish: :seared, due: 28 }
   orders = [seared, Order { ..seared, tip }]
   kitchen = after(kitchen_with(orders), [:start(0, :b), :wait(99), :start(1, :c)])
-  expect kept(kitchen, booked([(0, :a), (1, :a)])) == [id]
+  expect kept(kitchen, bookings_of([(0, :a), (1, :a)])) == [id]
 }
 
 // The model: compares every set that fits with the best so far.
@@ -133,10 +133,10 @@ test "the bookings that are kept are the best-paid set that fits" (seed: Int) {
 }
 
 // This was among the slowest to search of many thousands of crowded kitchens.
-test "four steaks that are due late, and all have to move, get a schedule that pays in full" {
+test "four steaks that are due late, and all have to move, get timings that pay in full" {
   claims: List<Action> = [:start(7, :e), :wait(999), :start(3, :d), :start(11, :c), :start(8, :b)]
   kitchen = after(Kitchen.new(deal(1008664)), claims)
-  bookings = booked([(3, :c), (7, :d), (8, :a), (11, :b)])
-  timetable = timetable_for(kitchen, bookings) else panic("they fit")
-  expect finishes(kitchen, :player, steps_of(timetable))
+  bookings = bookings_of([(3, :c), (7, :d), (8, :a), (11, :b)])
+  booked = soonest_timings(kitchen, bookings) else panic("they fit")
+  expect finishes(kitchen, :player, steps_of(booked))
 }

@@ -7,19 +7,20 @@ import ./kitchen { Cook, Grilling, Kitchen, Pause, order_ids }
 import ./orders { Order, OrderId }
 
 // Whether the cook should be turning, moving or resting one of their steaks in this second. Those
-// that are `booked` go by their schedule, and not by cues.
-pub fn is_called(kitchen: Kitchen, cook: Cook, booked: [OrderId] = []) -> Bool {
+// that are booked go by their timings, and not by cues.
+pub fn is_called(kitchen: Kitchen, cook: Cook, booked_ids: [OrderId] = []) -> Bool {
   claim every id: OrderId {
-    if not booked.has(id) and kitchen.steak_of(cook, id) is some(on) {
+    if not booked_ids.has(id) and kitchen.steak_of(cook, id) is some(on) {
       result or not is_last_chance(kitchen, id, on)
     }
   }
 
   Patch.all.any(patch => {
-    kitchen.is_free(patch) and steaks_needing(kitchen, cook, patch).any(id => not booked.has(id))
+    kitchen.is_free(patch)
+      and steaks_needing(kitchen, cook, patch).any(id => not booked_ids.has(id))
   })
     or order_ids.any(id => {
-      not booked.has(id)
+      not booked_ids.has(id)
         and kitchen.steak_of(cook, id) is some(on)
         and (calls_within(kitchen.orders[id], on, kitchen.now(), 1)
           or is_last_chance(kitchen, id, on))

@@ -12,21 +12,17 @@ import ./kitchen { Action, Kitchen, Refusal, is_next, order_ids, seconds_for }
 import ./orders { OrderId }
 import ./outlook { outlook_of }
 import ./story
-import ./timetable { Timetable }
-import ./workable { has_taken_a_patch, is_a_turn_later, is_on_schedule, works }
+import ./timing_search { BookedTimings }
+import ./workable { has_taken_a_patch, is_a_turn_later, keeps_to_timings, works }
 
 part proofs/game
 
-pub type Game {
-  pub readonly kitchen: Kitchen,
-  computer: Computer,
-  timetable: Timetable = [],  // The steps of the player's booked steaks.
-}
+pub type Game { pub readonly kitchen: Kitchen, computer: Computer, booked: BookedTimings = [] }
   // The player is only ever asked on their own turn.
   claim @kitchen.is_over() or @kitchen.next_cook() == :player
-  // The schedule on the board always works.
-  claim works(outlook_of(@kitchen, :player), @timetable)
-  claim is_in_number_order(bookings_in(@timetable))
+  // The booked timings always work.
+  claim works(outlook_of(@kitchen, :player), @booked)
+  claim is_in_number_order(bookings_in(@booked))
 
 pub fn Game.new(take kitchen: Kitchen) -> Game {
   require kitchen.next_cook() == :player
@@ -82,15 +78,15 @@ pub fn Game.play(edit self, action: Action, booking: Booking? = none) -> List<Te
     }
   }
 
-  // While the player keeps to the schedule and the computer takes no patch that it moves to, each
+  // While the player keeps to the timings and the computer takes no patch that they move to, each
   // booked steak stays booked until it has earned its full tip.
   spec is_going_to_plan =
-    booking is none and is_on_schedule(old @timetable, (old @kitchen).now(), action)
+    booking is none and keeps_to_timings(old @booked, (old @kitchen).now(), action)
   claim if succeeds
       and is_going_to_plan
-      and not has_taken_a_patch(old @kitchen, @kitchen, old @timetable) {
-    every timing in old @timetable {
-      is_booked(@timetable, timing.id)
+      and not has_taken_a_patch(old @kitchen, @kitchen, old @booked) {
+    every timing in old @booked {
+      is_booked(@booked, timing.id)
         or @kitchen.earned(:player, timing.id) == @kitchen.orders[timing.id].tip
     }
   }
@@ -118,41 +114,40 @@ pub fn Game.play(edit self, action: Action, booking: Booking? = none) -> List<Te
     events.append(told)
   }
 
-  var wanted = bookings_in(@timetable)
+  var wanted = bookings_in(@booked)
   if booking is some(added) { wanted = with_booking(wanted, added) }
   wanted = bookings_after(wanted, action, @kitchen)
-  proof if is_going_to_plan and not has_taken_a_patch(old @kitchen, @kitchen, @timetable) {
-    bookings.they_still_work(old @kitchen, action, @kitchen, @timetable, wanted)
+  proof if is_going_to_plan and not has_taken_a_patch(old @kitchen, @kitchen, @booked) {
+    bookings.they_still_work(old @kitchen, action, @kitchen, @booked, wanted)
   }
 
-  events + replan(edit @timetable, @kitchen, wanted)
+  events + replan(edit @booked, @kitchen, wanted)
 }
 
-// Works out the schedule afresh, and tells of each booking that no longer fits.
-fn replan(edit timetable: Timetable, kitchen: Kitchen, wanted: [Booking]) -> List<Text> {
+// Works out the timings afresh, and tells of each booking that no longer fits.
+fn replan(edit booked: BookedTimings, kitchen: Kitchen, wanted: [Booking]) -> List<Text> {
   proved require is_in_number_order(wanted)
 
-  claim works(outlook_of(kitchen, :player), timetable)
-    and is_in_number_order(bookings_in(timetable))
+  claim works(outlook_of(kitchen, :player), booked) and is_in_number_order(bookings_in(booked))
 
-  // No booking is lost, or said to be, while a schedule works for them all.
-  claim if can_work(kitchen, wanted) { is_for(wanted, timetable) and result.is_empty() }
+  // No booking is lost, or said to be, while some timings work for them all.
+  claim if can_work(kitchen, wanted) { is_for(wanted, booked) and result.is_empty() }
 
-  timetable = bookings.best_timetable(kitchen, wanted)
-  lost = wanted.filter(booking => not is_booked(timetable, booking.id))
+  booked = bookings.best_paid_timings(kitchen, wanted)
+  lost = wanted.filter(booking => not is_booked(booked, booking.id))
   lost.map(booking => story.lost_booking(booking.id, kitchen.now()))
 }
 
-fn is_booked(timetable: Timetable, id: OrderId) -> Bool { timetable.any(timing => timing.id == id) }
+fn is_booked(booked: BookedTimings, id: OrderId) -> Bool { booked.any(timing => timing.id == id) }
 
 // Claims an order for the patch and books it. With no `finish`, it's to finish on that patch. It
 // may be a steak that the player already has, if there's no `finish` or it lies on the patch.
 pub fn Game.book(edit self, id: OrderId, patch: Patch, finish: Patch?) -> List<Text> {
   spec before = old @kitchen
   spec is_mine = before.steak_of(:player, id) is some(on) and (finish is none or on.patch == patch)
-  spec asked = with_booking(bookings_in(old @timetable), Booking { id, finish: finish else patch })
+  spec asked = with_booking(bookings_in(old @booked), Booking { id, finish: finish else patch })
 
-  // It's refused just when a claim would be, or when no schedule works, and that costs nothing.
+  // It's refused just when a claim would be, or when no timings work, and that costs nothing.
   claim if is_mine {
     succeeds == can_work(before, asked)
   } else if after_claim(before, id, patch) returns claimed {
@@ -168,9 +163,9 @@ pub fn Game.book(edit self, id: OrderId, patch: Patch, finish: Patch?) -> List<T
   claim if is_mine { @kitchen == before and @computer == old @computer }
 
   booking = Booking { id, finish: finish else patch }
-  wanted = with_booking(bookings_in(@timetable), booking)
+  wanted = with_booking(bookings_in(@booked), booking)
   if @kitchen.steak_of(:player, id) is some(on) and (finish is none or on.patch == patch) {
-    @timetable = bookings.timetable_for(@kitchen, wanted) else fail Objection.no_fit_that_way(id)
+    @booked = bookings.soonest_timings(@kitchen, wanted) else fail Objection.no_fit_that_way(id)
     return []
   }
 
@@ -199,7 +194,7 @@ pub fn Game.book_anywhere(edit self, id: OrderId) -> List<Text> {
   claim (fails Refusal(_))
     == (before.kitchen.statuses[id] != :open and before.kitchen.steak_of(:player, id) is none)
 
-  // The player is told that it doesn't fit only when no schedule works, with any patches at all.
+  // The player is told that it doesn't fit only when no timings work, with any patches at all.
   claim if fails Objection(_) {
     if before.has_any_way(id) {
       fails Objection.fits_only_with_a_move(_)
@@ -258,16 +253,16 @@ fn Game.ways_to_book(self, id: OrderId) -> List<(Patch, List<Patch>)> {
     succeeds and result.size == 1 and result[0].0 == on.patch
   }
 
-  booked = bookings_in(@timetable)
+  others = bookings_in(@booked)
   if @kitchen.steak_of(:player, id) is some(on) {
-    return [(on.patch, bookings.finishes_for(@kitchen, booked, id))]
+    return [(on.patch, bookings.finishes_for(@kitchen, others, id))]
   }
 
   if @kitchen.statuses[id] != :open { fail Refusal.not_open(id) }
   var ways = List<(Patch, List<Patch>)>()
   for start in Patch.all {
     if not @kitchen.is_free(start) { continue }
-    ways.push((start, bookings.finishes_for(after_claim(@kitchen, id, start), booked, id)))
+    ways.push((start, bookings.finishes_for(after_claim(@kitchen, id, start), others, id)))
   }
 
   ways
@@ -284,9 +279,9 @@ pub fn Game.drop(edit self, id: OrderId) -> List<Text> {
   claim @kitchen == old @kitchen and @computer == old @computer
   claim if fails { self == old self }
 
-  if not is_booked(@timetable, id) { fail Objection.not_booked(id) }
-  wanted = bookings_in(@timetable).filter(booking => booking.id != id)
-  replan(edit @timetable, @kitchen, wanted)
+  if not is_booked(@booked, id) { fail Objection.not_booked(id) }
+  wanted = bookings_in(@booked).filter(booking => booking.id != id)
+  replan(edit @booked, @kitchen, wanted)
 }
 
 // Waits a second at a time, until one of the player's steaks needs them, a booking is lost or a
@@ -319,10 +314,10 @@ pub fn Game.stand_by(edit self) -> List<Text> {
     decreases max(1001 - @kitchen.now(), 0)
 
     taken = Patch.all.filter(patch => not @kitchen.is_free(patch))
-    had_booked = @timetable.size
+    had_booked = @booked.size
     events.append(@play(:wait(1)))
     has_freed = taken.any(patch => @kitchen.is_free(patch))
-    has_lost = @timetable.size < had_booked
+    has_lost = @booked.size < had_booked
     if has_freed or has_lost or @kitchen.is_over() or @is_player_needed() { return events }
   }
 }
@@ -330,8 +325,8 @@ pub fn Game.stand_by(edit self) -> List<Text> {
 // Takes the booked step that's due, after a plain wait if none is yet. The wait may end sooner, and
 // an unbooked steak may keep it from going on to the step.
 pub fn Game.go(edit self) -> List<Text> {
-  // No step of the schedule is ever refused.
-  claim fails == (old @timetable).is_empty()
+  // No booked step is ever refused.
+  claim fails == (old @booked).is_empty()
   claim if fails { self == old self }
 
   // Once it has waited, it takes no step during which an unbooked steak is due or says NOW.
@@ -339,7 +334,7 @@ pub fn Game.go(edit self) -> List<Text> {
     action is :wait(_) or game == old self or game.is_quiet_during(action)
   }
 
-  if @timetable.is_empty() { fail Objection.nothing_booked }
+  if @booked.is_empty() { fail Objection.nothing_booked }
   if @due_step() is some(step) { return @play(step) }
   var events = @stand_by()
   if @due_step() is some(step) and not @would_neglect(step) { events.append(@play(step)) }
@@ -351,7 +346,7 @@ fn Game.would_neglect(self, step: Action) -> Bool {
   claim result or @is_quiet_during(step)
 
   calls.is_called(@kitchen, :player, @booked_ids()) or order_ids.any(id => {
-    not is_booked(@timetable, id)
+    not is_booked(@booked, id)
       and @kitchen.steak_of(:player, id) is some(on)
       and calls.calls_within(@kitchen.orders[id], on, @kitchen.now(), seconds_for(step))
   })
@@ -363,13 +358,13 @@ fn Game.is_player_needed(self) -> Bool {
   @due_step() is not none or calls.is_called(@kitchen, :player, @booked_ids())
 }
 
-fn Game.booked_ids(self) -> List<OrderId> { @timetable.map(timing => timing.id) }
+fn Game.booked_ids(self) -> List<OrderId> { @booked.map(timing => timing.id) }
 
 fn Game.due_step(self) -> Action? {
   claim if result is some(step) { @kitchen.refusal(step) is none }
 
-  step = try bookings.step_at(@timetable, @kitchen.now())
-  proof workable.a_due_step_is_allowed(@kitchen, @timetable, step)
+  step = try bookings.step_at(@booked, @kitchen.now())
+  proof workable.a_due_step_is_allowed(@kitchen, @booked, step)
   step
 }
 
@@ -388,7 +383,7 @@ pub fn Game.view(self) -> List<Text> {
   claim terminates
 
   if @kitchen.is_over() { return story.ending(@kitchen) }
-  var lines = board.draw(@kitchen, @computer.schedule, @timetable)
+  var lines = board.draw(@kitchen, @computer.schedule, @booked)
   lines.push(prompt)
   lines
 }

@@ -138,7 +138,7 @@ test "a plain wait passes no second in which a line would say NOW" (seed: Int) {
 // The player's steaks that aren't booked.
 fn unbooked(game: Game) -> List<OrderId> {
   order_ids.filter(id => {
-    game.kitchen.steak_of(:player, id) is not none and not is_booked(game.timetable, id)
+    game.kitchen.steak_of(:player, id) is not none and not is_booked(game.booked, id)
   })
 }
 
@@ -426,7 +426,7 @@ test "with every steak booked, a plain wait ends just for NOW, a lost booking or
   while game.kitchen.now() < 60 and not game.kitchen.is_over() {
     dabble(edit game, edit rng)
     mine = order_ids.count(id => game.kitchen.steak_of(:player, id) is not none)
-    if mine == 0 or mine > game.timetable.size or rng.below(8) > 0 { continue }
+    if mine == 0 or mine > game.booked.size or rng.below(8) > 0 { continue }
 
     var watched = copy game
     _ = game.stand_by()
@@ -438,9 +438,9 @@ test "with every steak booked, a plain wait ends just for NOW, a lost booking or
   }
 }
 
-// Whether Remy has laid or moved a steak on a patch that the timetable was to move one to.
-fn has_taken(events: [Text], timetable: Timetable) -> Bool {
-  timetable.filter(timing => timing.move_at is not none).any(timing => {
+// Whether Remy has laid or moved a steak on a patch that a booked one was to move to.
+fn has_taken(events: [Text], booked: BookedTimings) -> Bool {
+  booked.filter(timing => timing.move_at is not none).any(timing => {
     events.any(line => line.contains("] Remy ") and line.ends_with(" {timing.finish.letter}."))
   })
 }
@@ -450,12 +450,12 @@ test "typing only go earns every booked tip, unless Remy takes a patch that's to
 ) {
   var game = Game.new(Kitchen.new(deal(seed))), rng = random.new(seed)
   while game.kitchen.now() < 12 + (seed & 31) { dabble(edit game, edit rng) }
-  ids = game.timetable.map(timing => timing.id)
-  while not game.timetable.is_empty() {
-    planned = copy game.timetable
+  ids = game.booked.map(timing => timing.id)
+  while not game.booked.is_empty() {
+    planned = copy game.booked
     events = game.go()
     expect game.view().all(line => line.size <= 80)
-    if game.timetable.size < planned.size and has_taken(events, planned) { return }
+    if game.booked.size < planned.size and has_taken(events, planned) { return }
   }
 
   for id in ids {
@@ -468,7 +468,7 @@ test "typing only go earns every booked tip, unless Remy takes a patch that's to
 fn would_call(game: Game, seconds: Int) -> Bool {
   var kitchen = copy game.kitchen
   while kitchen.now() < game.kitchen.now() + seconds and not kitchen.is_over() {
-    lines = board.draw(kitchen, [], game.timetable)
+    lines = board.draw(kitchen, [], game.booked)
     if lines.any(line => line.contains("NOW") and not line.contains("booked:")) { return true }
     if unbooked(game).any(id => kitchen.orders[id].due == kitchen.now()) { return true }
     kitchen.act(:wait(1))
@@ -483,8 +483,8 @@ fn check_go(edit game: Game) {
   if step is none {
     events = by_hand.stand_by()
     step = by_hand.due_step()
-    booked = by_hand.timetable.map(timing => timing.id)
-    if calls.is_called(by_hand.kitchen, :player, booked) { step = none }
+    booked_ids = by_hand.booked.map(timing => timing.id)
+    if calls.is_called(by_hand.kitchen, :player, booked_ids) { step = none }
     if step is some(due) and would_call(by_hand, seconds_for(due)) { step = none }
   }
 
@@ -498,7 +498,7 @@ test "a go that has waited takes its step just when no unbooked steak would call
 ) {
   var game = Game.new(Kitchen.new(deal(seed))), rng = random.new(seed)
   while not game.kitchen.is_over() {
-    if game.timetable.is_empty() or rng.below(5) == 0 {
+    if game.booked.is_empty() or rng.below(5) == 0 {
       neglect(edit game, edit rng)
       _ = game.book_anywhere(rng.below(12)) catch _ { continue }
     } else {

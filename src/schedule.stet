@@ -5,7 +5,7 @@ import ./outlook { outlook_of, would_finish }
 
 pub data Step { at: Size, action: Action }
 
-// Steps in the order of their times. The cook waits between them.
+// The steps for any number of steaks, in the order of their times. The cook waits between them.
 pub type Schedule = List<Step>
 
 pub spec fn has_no_claims(steps: [Step]) -> Bool {

@@ -1,5 +1,5 @@
-// What it means for the player's schedule to work, for the claims to use. None of this is built
-// into the program.
+// What it means for the player's booked timings to work, for the claims to use. None of this is
+// built into the program.
 import ./grill { Heat, Patch }
 import ./kitchen { Action, Kitchen, is_next, seconds_for }
 import ./orders { OrderId, order_count }
@@ -8,13 +8,13 @@ import ./timings { Timing }
 
 part proofs/workable
 
-// With Remy doing nothing more, the player could take each step in its second, and every steak in
-// the timetable would earn its full tip.
-pub spec fn works(outlook: Outlook, timetable: [Timing]) -> Bool {
-  every timing in timetable {
+// With Remy doing nothing more, the player could take each step in its second, and every booked
+// steak would earn its full tip.
+pub spec fn works(outlook: Outlook, booked: [Timing]) -> Bool {
+  every timing in booked {
     pays(outlook, timing)
-      and waits_for_holders(outlook, timetable, timing)
-      and every other in timetable { other.id == timing.id or makes_way(other, timing) }
+      and waits_for_holders(outlook, booked, timing)
+      and every other in booked { other.id == timing.id or makes_way(other, timing) }
   }
 }
 
@@ -63,12 +63,12 @@ pub spec fn seconds_on(timing: Timing, heat: Heat, from: Int, to: Int) -> Int {
     + if timing.finish.heat == heat { to - moved } else { 0 }
 }
 
-// A steak that isn't in the timetable holds its patch through its due second.
-pub spec fn waits_for_holders(outlook: Outlook, timetable: [Timing], timing: Timing) -> Bool {
+// A steak that isn't booked holds its patch through its due second.
+pub spec fn waits_for_holders(outlook: Outlook, booked: [Timing], timing: Timing) -> Bool {
   at = timing.move_at else return true
   every holder in 0..order_count {
     if outlook.slot(holder).is_on(timing.finish) and outlook.orders[holder].due >= at {
-      any other in timetable { other.id == holder }
+      any other in booked { other.id == holder }
     }
   }
 }
@@ -114,14 +114,14 @@ pub spec fn has_step_at(timing: Timing, second: Int) -> Bool {
 }
 
 // Whether this is the step that's due, or if none is, a second's wait. That's all that `go` does.
-pub spec fn is_on_schedule(timetable: [Timing], second: Int, action: Action) -> Bool {
-  (any timing in timetable { is_step(timing, second, action) })
-    or (action == :wait(1) and every timing in timetable { not has_step_at(timing, second) })
+pub spec fn keeps_to_timings(booked: [Timing], second: Int, action: Action) -> Bool {
+  (any timing in booked { is_step(timing, second, action) })
+    or (action == :wait(1) and every timing in booked { not has_step_at(timing, second) })
 }
 
-// Whether Remy has put a steak on a patch that the timetable moves to.
-pub spec fn has_taken_a_patch(before: Kitchen, after: Kitchen, timetable: [Timing]) -> Bool {
-  any timing in timetable {
+// Whether Remy has put a steak on a patch that a booked one is to move to.
+pub spec fn has_taken_a_patch(before: Kitchen, after: Kitchen, booked: [Timing]) -> Bool {
+  any timing in booked {
     timing.move_at is not none and any id: OrderId {
       after.steak_of(:computer, id)?.patch == timing.finish
         and before.steak_of(:computer, id)?.patch != timing.finish

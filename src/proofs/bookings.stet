@@ -1,4 +1,4 @@
-// Why the search's answers are just the schedules that work.
+// Why the search's answers are just the timings that work.
 part of bookings
 
 // Whether any steak that's on the patch is booked, or due before this second.
@@ -43,22 +43,22 @@ proof fn answers_work(
   kitchen: Kitchen,
   bookings: [Booking],
   choices: [List<Timing>],
-  timetable: Timetable,
+  booked: BookedTimings,
 ) {
   require is_in_number_order(bookings), are_choices_for(kitchen, bookings, choices)
 
-  claim if is_answer(timetable, choices) { works_for(kitchen, bookings, timetable) }
+  claim if is_answer(booked, choices) { works_for(kitchen, bookings, booked) }
 
-  if is_answer(timetable, choices) {
-    prove every at in 0..bookings.size { is_choice(kitchen, bookings, bookings[at], timetable[at]) }
-    prove every timing in timetable {
-      waits_for_holders(outlook_of(kitchen, :player), timetable, timing)
+  if is_answer(booked, choices) {
+    prove every at in 0..bookings.size { is_choice(kitchen, bookings, bookings[at], booked[at]) }
+    prove every timing in booked {
+      waits_for_holders(outlook_of(kitchen, :player), booked, timing)
     }
 
-    prove every a in 0..timetable.size {
-      every b in 0..timetable.size { a == b or makes_way(timetable[a], timetable[b]) }
+    prove every a in 0..booked.size {
+      every b in 0..booked.size { a == b or makes_way(booked[a], booked[b]) }
     } by {
-      if a != b { steaks_clash(kitchen, timetable[a], timetable[b]) }
+      if a != b { steaks_clash(kitchen, booked[a], booked[b]) }
     }
   }
 }
@@ -67,63 +67,61 @@ proof fn what_works_is_an_answer(
   kitchen: Kitchen,
   bookings: [Booking],
   choices: [List<Timing>],
-  timetable: Timetable,
+  booked: BookedTimings,
 ) {
   require is_in_number_order(bookings), are_choices_for(kitchen, bookings, choices)
 
-  claim if works_for(kitchen, bookings, timetable) { is_answer(timetable, choices) }
+  claim if works_for(kitchen, bookings, booked) { is_answer(booked, choices) }
 
-  if works_for(kitchen, bookings, timetable) {
-    prove every at in 0..bookings.size { is_choice(kitchen, bookings, bookings[at], timetable[at]) }
-    prove every a in 0..timetable.size {
-      every b in 0..timetable.size { a == b or not clashes.clash(timetable[a], timetable[b]) }
+  if works_for(kitchen, bookings, booked) {
+    prove every at in 0..bookings.size { is_choice(kitchen, bookings, bookings[at], booked[at]) }
+    prove every a in 0..booked.size {
+      every b in 0..booked.size { a == b or not clashes.clash(booked[a], booked[b]) }
     } by {
-      if a != b { steaks_clash(kitchen, timetable[a], timetable[b]) }
+      if a != b { steaks_clash(kitchen, booked[a], booked[b]) }
     }
   }
 }
 
-proof fn either_can_be_filtered(kitchen: Kitchen, timetable: Timetable) {
-  decreases timetable.size
+proof fn either_can_be_filtered(kitchen: Kitchen, booked: BookedTimings) {
+  decreases booked.size
 
-  claim bookings_in(timetable).filter(booking => kitchen.steak_of(:player, booking.id) is not none)
-    == bookings_in(timetable.filter(timing => kitchen.steak_of(:player, timing.id) is not none))
+  claim bookings_in(booked).filter(booking => kitchen.steak_of(:player, booking.id) is not none)
+    == bookings_in(booked.filter(timing => kitchen.steak_of(:player, timing.id) is not none))
 
-  if timetable.size > 0 {
-    either_can_be_filtered(kitchen, timetable[..timetable.size - 1])
-  }
+  if booked.size > 0 { either_can_be_filtered(kitchen, booked[..booked.size - 1]) }
 }
 
-// What's left of a schedule is one that works for the bookings that are left.
+// What's left of the timings works for the bookings that are left.
 pub proof fn they_still_work(
   before: Kitchen,
   action: Action,
   after: Kitchen,
-  timetable: Timetable,
+  booked: BookedTimings,
   wanted: List<Booking>,
 ) {
-  require works(outlook_of(before, :player), timetable), is_in_number_order(bookings_in(timetable))
-  require is_on_schedule(timetable, before.now(), action), is_a_turn_later(before, action, after)
-  require not has_taken_a_patch(before, after, timetable)
-  require wanted == bookings_after(bookings_in(timetable), action, after)
+  require works(outlook_of(before, :player), booked), is_in_number_order(bookings_in(booked))
+  require keeps_to_timings(booked, before.now(), action), is_a_turn_later(before, action, after)
+  require not has_taken_a_patch(before, after, booked)
+  require wanted == bookings_after(bookings_in(booked), action, after)
 
   claim can_work(after, wanted)
-  claim every timing in timetable {
+  claim every timing in booked {
     after.earned(:player, timing.id) == after.orders[timing.id].tip
       or any booking in wanted { booking.id == timing.id }
   }
 
   now = before.now()
-  workable.each_is_paid_or_cooking(before, action, after, timetable)
+  workable.each_is_paid_or_cooking(before, action, after, booked)
 
-  cooking = timetable.filter(timing => after.steak_of(:player, timing.id) is not none)
+  cooking = booked.filter(timing => after.steak_of(:player, timing.id) is not none)
   left = cooking.map(timing => remainder(timing, now))
-  either_can_be_filtered(after, timetable)
+  either_can_be_filtered(after, booked)
   prove every booking in bookings_in(cooking) {
     if action is :move(id, patch) and id == booking.id { patch == booking.finish }
   }
 
   prove wanted == bookings_in(cooking)
   prove is_for(wanted, left)
-  workable.the_rest_works(before, action, after, timetable, left)
+  workable.the_rest_works(before, action, after, booked, left)
 }

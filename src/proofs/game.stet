@@ -3,7 +3,7 @@ part of game
 
 spec fn Game.has_last_chance(self) -> Bool {
   any id: OrderId {
-    not is_booked(@timetable, id)
+    not is_booked(@booked, id)
       and @kitchen.steak_of(:player, id) is some(on)
       and chances.is_last_chance(@kitchen, id, on)
   }
@@ -12,7 +12,7 @@ spec fn Game.has_last_chance(self) -> Bool {
 // Whether no unbooked steak, left alone, is due or says NOW in any second that the action takes.
 spec fn Game.is_quiet_during(self, action: Action) -> Bool {
   every id: OrderId {
-    if not is_booked(@timetable, id) and @kitchen.steak_of(:player, id) is some(on) {
+    if not is_booked(@booked, id) and @kitchen.steak_of(:player, id) is some(on) {
       not calls.calls_within(@kitchen.orders[id], on, @kitchen.now(), seconds_for(action))
     }
   }
@@ -24,10 +24,10 @@ fn after_book(take game: Game, id: OrderId, patch: Patch) -> (Game, List<Text>) 
   (game, events)
 }
 
-// Whether a schedule works for the order and the other bookings, with these two patches. The
+// Whether any timings work for the order and the other bookings, with these two patches. The
 // player's own steak starts where it lies.
 spec fn Game.has_way(self, id: OrderId, start: Patch, finish: Patch) -> Bool {
-  asked = with_booking(bookings_in(@timetable), Booking { id, finish })
+  asked = with_booking(bookings_in(@booked), Booking { id, finish })
   if @kitchen.steak_of(:player, id) is some(on) {
     start == on.patch and can_work(@kitchen, asked)
   } else {

@@ -1,11 +1,11 @@
-// Why a schedule that works can be followed in the real kitchen.
+// Why timings that work can be followed in the real kitchen.
 part of workable
 
 // The kitchen allows the step that's due.
-pub proof fn a_due_step_is_allowed(kitchen: Kitchen, timetable: [Timing], action: Action) {
+pub proof fn a_due_step_is_allowed(kitchen: Kitchen, booked: [Timing], action: Action) {
   require kitchen.is_over() or kitchen.next_cook() == :player
-  require works(outlook_of(kitchen, :player), timetable)
-  require any timing in timetable { is_step(timing, kitchen.now(), action) }
+  require works(outlook_of(kitchen, :player), booked)
+  require any timing in booked { is_step(timing, kitchen.now(), action) }
 
   claim kitchen.refusal(action) is none
 
@@ -38,12 +38,10 @@ pub spec fn remainder(timing: Timing, second: Int) -> Timing {
   }
 }
 
-// After an action that's on schedule, each steak has been paid in full, or still would be.
-proof fn still_pays(before: Outlook, action: Action, timetable: [Timing], timing: Timing) {
-  require works(before, timetable),
-    is_on_schedule(timetable, before.now, action),
-    timetable.has(timing)
-  require every other in timetable { other.id != timing.id or other == timing }
+// After an action that keeps to the timings, each steak has been paid in full, or still would be.
+proof fn still_pays(before: Outlook, action: Action, booked: [Timing], timing: Timing) {
+  require works(before, booked), keeps_to_timings(booked, before.now, action), booked.has(timing)
+  require every other in booked { other.id != timing.id or other == timing }
 
   claim if timing.rest_at == before.now {
     before.after(action).slot(timing.id) is :perfect
@@ -81,14 +79,14 @@ proof fn still_makes_way(other: Timing, timing: Timing, now: Int) {
   claim makes_way(remainder(other, now), remainder(timing, now))
 }
 
-// Whether `left` is what remains of the timetable once the step in this second has been taken.
-pub spec fn is_left_of(timetable: [Timing], second: Int, left: [Timing]) -> Bool {
+// Whether `left` is what remains of the timings once the step in this second has been taken.
+pub spec fn is_left_of(booked: [Timing], second: Int, left: [Timing]) -> Bool {
   (every rest in left {
-    any timing in timetable {
+    any timing in booked {
       timing.rest_at != second and rest == remainder(timing, second)
     }
   })
-    and every timing in timetable {
+    and every timing in booked {
       timing.rest_at == second or left.has(remainder(timing, second))
     }
 }
@@ -99,9 +97,9 @@ pub spec fn is_a_turn_later(before: Kitchen, action: Action, after: Kitchen) -> 
     and has_same_steaks(outlook_of(before, :player).after(action), outlook_of(after, :player))
 }
 
-pub spec fn has_one_each(timetable: [Timing]) -> Bool {
-  every a in timetable {
-    every b in timetable { a.id != b.id or a == b }
+pub spec fn has_one_each(booked: [Timing]) -> Bool {
+  every a in booked {
+    every b in booked { a.id != b.id or a == b }
   }
 }
 
@@ -110,12 +108,12 @@ pub proof fn each_is_paid_or_cooking(
   before: Kitchen,
   action: Action,
   after: Kitchen,
-  timetable: [Timing],
+  booked: [Timing],
 ) {
-  require works(outlook_of(before, :player), timetable), has_one_each(timetable)
-  require is_on_schedule(timetable, before.now(), action), is_a_turn_later(before, action, after)
+  require works(outlook_of(before, :player), booked), has_one_each(booked)
+  require keeps_to_timings(booked, before.now(), action), is_a_turn_later(before, action, after)
 
-  claim every timing in timetable {
+  claim every timing in booked {
     if timing.rest_at == before.now() {
       after.earned(:player, timing.id) == after.orders[timing.id].tip
         and after.steak_of(:player, timing.id) is none
@@ -124,7 +122,7 @@ pub proof fn each_is_paid_or_cooking(
         and after.steak_of(:player, timing.id) is not none
     }
   } by {
-    still_pays(outlook_of(before, :player), action, timetable, timing)
+    still_pays(outlook_of(before, :player), action, booked, timing)
     outlook.perfect_is_the_full_tip(after, :player)
   }
 }
@@ -133,26 +131,26 @@ pub proof fn the_rest_works(
   before: Kitchen,
   action: Action,
   after: Kitchen,
-  timetable: [Timing],
+  booked: [Timing],
   left: [Timing],
 ) {
-  require works(outlook_of(before, :player), timetable), has_one_each(timetable)
-  require is_on_schedule(timetable, before.now(), action), is_a_turn_later(before, action, after)
-  require not has_taken_a_patch(before, after, timetable), is_left_of(timetable, before.now(), left)
+  require works(outlook_of(before, :player), booked), has_one_each(booked)
+  require keeps_to_timings(booked, before.now(), action), is_a_turn_later(before, action, after)
+  require not has_taken_a_patch(before, after, booked), is_left_of(booked, before.now(), left)
 
   claim works(outlook_of(after, :player), left)
 
   now = before.now()
-  each_is_paid_or_cooking(before, action, after, timetable)
-  prove every timing in timetable {
-    every other in timetable {
+  each_is_paid_or_cooking(before, action, after, booked)
+  prove every timing in booked {
+    every other in booked {
       other.id == timing.id or makes_way(remainder(other, now), remainder(timing, now))
     }
   } by {
     if other.id != timing.id { still_makes_way(other, timing, now) }
   }
 
-  prove every timing in timetable {
+  prove every timing in booked {
     if timing.rest_at != now {
       waits_for_holders(outlook_of(after, :player), left, remainder(timing, now))
     }
@@ -161,10 +159,10 @@ pub proof fn the_rest_works(
       if timing.move_at is not none
           and outlook_of(after, :player).slot(holder).is_on(timing.finish) {
         outlook_of(before, :player).slot(holder).is_on(timing.finish)
-          or any other in timetable { other.id == holder }
+          or any other in booked { other.id == holder }
       }
     } by {
-      if not any other in timetable { other.id == holder } {
+      if not any other in booked { other.id == holder } {
         a_holder_was_there(before, action, after, holder, timing.finish)
       }
     }

@@ -8,7 +8,7 @@ fn resting(id: Int, rest_at: Int) -> Timing {
 // The soonest rests for steaks that may each be rested in any of these seconds.
 fn rests(seconds: [List<Int>]) -> List<Int>? {
   choices = List.filled_by(seconds.size, id => seconds[id].map(at => resting(id, at)))
-  soonest(choices).map(timetable => timetable.map(timing => Int(timing.rest_at)))
+  soonest(choices).map(chosen => chosen.map(timing => Int(timing.rest_at)))
 }
 
 expect rests([]) == []
@@ -56,11 +56,11 @@ test "the moves, the turns or the rests are found not to fit, however loose the 
 }
 
 // Tries every combination, in the order that they're listed.
-fn first_by_trial(choices: [List<Timing>], chosen: Timetable) -> Timetable? {
+fn first_by_trial(choices: [List<Timing>], chosen: BookedTimings) -> BookedTimings? {
   timings = choices.get(chosen.size) else return chosen
   for timing in timings {
     if chosen.any(other => clash(timing, other)) { continue }
-    if first_by_trial(choices, chosen + [timing]) is some(timetable) { return timetable }
+    if first_by_trial(choices, chosen + [timing]) is some(found) { return found }
   }
 
   none

@@ -1,5 +1,5 @@
 // Why the search ends, and loses no answer on the way.
-part of timetable
+part of timing_search
 
 spec fn is_within(some_of: [List<Timing>], choices: [List<Timing>]) -> Bool {
   some_of.size == choices.size and every at in 0..choices.size {
@@ -43,7 +43,7 @@ proof fn a_settled_clash_stays(choices: [List<Timing>], firsts: [Timing], clashi
     any b in clashing { a != b and clash(firsts[a], firsts[b]) }
   }
 
-  claim every other: Timetable { not is_answer(other, choices) }
+  claim every other: BookedTimings { not is_answer(other, choices) }
 }
 
 spec fn total(choices: [List<Timing>]) -> Int {
@@ -57,7 +57,7 @@ spec fn is_narrowing(left: [List<Timing>], choices: [List<Timing>]) -> Bool {
   is_within(left, choices)
     and total(left) <= total(choices)
     and (every timings in left { timings.size > 0 })
-    and every other: Timetable {
+    and every other: BookedTimings {
       if is_answer(other, choices) { is_answer(other, left) }
     }
 }

@@ -3,39 +3,40 @@
 import ./clashes { clash, clashes_with_step, footprint_of, shared_footprint }
 import ./timings { StepKind, Timing }
 
-part proofs/timetable
+part proofs/timing_search
 
 // For each steak, the timings that it may still be given.
 pub type Choices = List<List<Timing>>
 
-// One timing for each steak.
-pub type Timetable = List<Timing>
+// One timing for each booked steak, in number order. The player knows it as their schedule, but
+// unlike a `Schedule`, it's listed by steak and not by step.
+pub type BookedTimings = List<Timing>
 
-// Whether the timetable gives each steak one of its choices, and no two of them clash.
-pub spec fn is_answer(timetable: [Timing], choices: [List<Timing>]) -> Bool {
-  timetable.size == choices.size
-    and (every at in 0..choices.size { choices[at].has(timetable[at]) })
-    and every a in 0..timetable.size {
-      every b in 0..timetable.size { a == b or not clash(timetable[a], timetable[b]) }
+// Whether the chosen timings give each steak one of its choices, and no two of them clash.
+pub spec fn is_answer(chosen: [Timing], choices: [List<Timing>]) -> Bool {
+  chosen.size == choices.size
+    and (every at in 0..choices.size { choices[at].has(chosen[at]) })
+    and every a in 0..chosen.size {
+      every b in 0..chosen.size { a == b or not clash(chosen[a], chosen[b]) }
     }
 }
 
-// Whether `other` is the same as the timetable up to this steak, and sooner for it.
-pub spec fn beats_at(other: [Timing], timetable: [Timing], steak: Int) -> Bool {
-  0 <= steak < min(other.size, timetable.size)
-    and other[steak].is_sooner(timetable[steak])
-    and every at in 0..steak { other[at] == timetable[at] }
+// Whether `other` is the same as `chosen` up to this steak, and sooner for it.
+pub spec fn beats_at(other: [Timing], chosen: [Timing], steak: Int) -> Bool {
+  0 <= steak < min(other.size, chosen.size)
+    and other[steak].is_sooner(chosen[steak])
+    and every at in 0..steak { other[at] == chosen[at] }
 }
 
-// Of the timetables with no clash, returns the one with the soonest timing for the first steak,
+// Of the answers, returns the one with the soonest timing for the first steak,
 // then for the second, and so on.
-pub fn soonest(take choices: Choices) -> Timetable? {
+pub fn soonest(take choices: Choices) -> BookedTimings? {
   proved require differ_only_in_seconds(choices)
 
   claim never panics
   claim terminates
   claim if result is some(best) { is_answer(best, old choices) }
-  claim every other: Timetable {
+  claim every other: BookedTimings {
     if is_answer(other, old choices) {
       result is some(best) and every steak in 0..best.size { not beats_at(other, best, steak) }
     }
@@ -44,7 +45,7 @@ pub fn soonest(take choices: Choices) -> Timetable? {
   var best = try find(choices)
   for steak in 0..choices.size {
     invariant every at in 0..steak { choices[at] == [best[at]] }
-    invariant every other: Timetable {
+    invariant every other: BookedTimings {
       if is_answer(other, old choices) {
         every at in 0..steak { not beats_at(other, best, at) }
       }
@@ -59,14 +60,14 @@ pub fn soonest(take choices: Choices) -> Timetable? {
   best
 }
 
-// Improves on a timetable until no other is sooner for this steak.
-fn soonest_for(steak: Size, choices: Choices, take best: Timetable) -> Timetable {
+// Improves on an answer until no other is sooner for this steak.
+fn soonest_for(steak: Size, choices: Choices, take best: BookedTimings) -> BookedTimings {
   proved require steak < choices.size
     and is_answer(best, choices)
     and differ_only_in_seconds(choices)
 
   claim is_answer(result, choices)
-  claim every other: Timetable {
+  claim every other: BookedTimings {
     if is_answer(other, choices) { not other[steak].is_sooner(result[steak]) }
   }
 
@@ -80,7 +81,7 @@ fn soonest_for(steak: Size, choices: Choices, take best: Timetable) -> Timetable
 
     var sooner = copy choices
     sooner[steak].retain(timing => timing.is_sooner(best[steak]))
-    prove every other: Timetable {
+    prove every other: BookedTimings {
       if is_answer(other, choices) and other[steak].is_sooner(best[steak]) {
         is_answer(other, sooner)
       }
@@ -96,23 +97,23 @@ data Split { steak: Size, step: StepKind, by_second: Int }
 // Choices that are still to be searched, and the split that led to them.
 data Branch { choices: Choices, split: Split? = none }
 
-// Returns any timetable with no clash. It tries the first choice for each steak, and if those
+// Returns any answer. It tries the first choice for each steak, and if those
 // clash, it splits one steak's choices in two and searches each half.
-pub fn find(choices: Choices) -> Timetable? {
+pub fn find(choices: Choices) -> BookedTimings? {
   proved require differ_only_in_seconds(choices)
 
   claim never panics
   claim terminates
   claim if result is some(found) { is_answer(found, choices) }
   claim if result is none {
-    every other: Timetable { not is_answer(other, choices) }
+    every other: BookedTimings { not is_answer(other, choices) }
   }
 
   // A split is listed in `dead_ends` once for each of its halves that the search has been stuck on.
   var dead_ends = List<Split>(), pending: List<Branch> = [Branch { choices }]
   while pending.pop() is some(next) {
     invariant every part in pending { is_within(part.choices, choices) }
-    invariant every other: Timetable {
+    invariant every other: BookedTimings {
       if is_answer(other, choices) {
         any part in pending { is_answer(other, part.choices) }
       }
@@ -194,15 +195,15 @@ fn midpoint(timings: [Timing], step: StepKind) -> (Int, Int)? {
   if first < last { ((first + last) / 2, last - first + 1) } else { none }
 }
 
-fn clashing_steaks(timetable: [Timing]) -> List<Int> {
-  claim every at in result { 0 <= at < timetable.size }
-  claim every at in 0..timetable.size {
+fn clashing_steaks(chosen: [Timing]) -> List<Int> {
+  claim every at in result { 0 <= at < chosen.size }
+  claim every at in 0..chosen.size {
     result.has(at)
-      == any other in 0..timetable.size { other != at and clash(timetable[at], timetable[other]) }
+      == any other in 0..chosen.size { other != at and clash(chosen[at], chosen[other]) }
   }
 
-  steaks = List.filled_by(timetable.size, at => at)
-  steaks.filter(at => steaks.any(other => other != at and clash(timetable[at], timetable[other])))
+  steaks = List.filled_by(chosen.size, at => at)
+  steaks.filter(at => steaks.any(other => other != at and clash(chosen[at], chosen[other])))
 }
 
 fn halves(choices: Choices, split: Split) -> (Choices, Choices) {
@@ -210,7 +211,7 @@ fn halves(choices: Choices, split: Split) -> (Choices, Choices) {
 
   claim is_within(result.0, choices) and total(result.0) < total(choices)
   claim is_within(result.1, choices) and total(result.1) < total(choices)
-  claim every other: Timetable {
+  claim every other: BookedTimings {
     if is_answer(other, choices) { is_answer(other, result.0) or is_answer(other, result.1) }
   }
 
@@ -240,7 +241,7 @@ fn narrowed(take choices: Choices) -> Choices {
     every timings in result { timings.size > 0 }
   }
 
-  claim every other: Timetable {
+  claim every other: BookedTimings {
     if is_answer(other, old choices) { succeeds and is_answer(other, result) }
   }
 
@@ -262,7 +263,7 @@ fn narrowed(take choices: Choices) -> Choices {
 
         if steak == rival { continue }
         kept = choices[steak].filter(timing => not footprint_of(timing).overlaps(certain))
-        prove every other: Timetable {
+        prove every other: BookedTimings {
           if is_answer(other, choices) { kept.has(other[steak]) }
         }
 
