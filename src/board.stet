@@ -1,7 +1,10 @@
 // Draws the kitchen as lines of text, at most 80 columns wide.
 import ./cues { Advice, Window }
 import ./grill { Heat, Patch, Steak }
-import ./kitchen { Action, Cook, Grilling, Kitchen, order_ids }
+import ./kitchen {
+  Action, Cook, Grilling, Kitchen, move_seconds, order_ids, rest_seconds, start_seconds,
+  turn_seconds,
+}
 import ./orders { Order, OrderId }
 import ./schedule { Step }
 import ./timings { Timing }
@@ -41,6 +44,9 @@ pub fn draw(kitchen: Kitchen, computer_steps: [Step], booked: [Timing] = []) -> 
 
   lines + open.map(id => open_row(id, kitchen.orders[id], kitchen.now()))
 }
+
+pub const prompt: Text = "Your move: claim N PATCH {start_seconds}s, turn N {turn_seconds}s, "
+  + "move N PATCH {move_seconds}s, rest N {rest_seconds}s, wait, help"
 
 fn heading(kitchen: Kitchen) -> Text {
   score = "You {dollars(kitchen.tips(:player))}, Remy {dollars(kitchen.tips(:computer))}"

@@ -70,6 +70,8 @@ test "an open order shows a time for as long as it could be done by its due seco
 
 expect plans_for(0, [Step { at: 9, action: :rest(1) }]) == "Remy has given up on it"
 
+expect prompt == "Your move: claim N PATCH 6s, turn N 2s, move N PATCH 3s, rest N 4s, wait, help"
+
 expect (dollars(-5), dollars(0), dollars(12)) == ("-$5", "$0", "$12")
 
 test "the > line says when to act, and what's left of the wish" {

@@ -1,8 +1,8 @@
 // The most that a steak could still earn if its cook's hands were free, and when that falls.
 import ./grill { Patch }
-import ./kitchen { Grilling, Kitchen }
+import ./kitchen { Grilling, Kitchen, move_seconds, turn_seconds }
 import ./orders { Order, OrderId, Second, fine }
-import ./timings { Timing, move_seconds, turn_seconds }
+import ./timings { Timing }
 import ./workable { is_orderly }
 
 // Whether the steak's best tip is less after a second's wait, with the same patches free.
@@ -97,8 +97,7 @@ fn Prospect.tip_if_even(self, unturned: Timing) -> Int {
     }
   }
 
-  served = unturned.served(@on.steak, @now)
-  if @order.sends_back(served) { -fine } else { @order.tip / [1, 2, 4][@order.heat_flaws(served)] }
+  @order.earnings_if_even(unturned.served(@on.steak, @now))
 }
 
 // The most that the steak could earn with this move and this rest.
@@ -118,7 +117,7 @@ fn Prospect.with_best_turn(self, unturned: Timing) -> Int {
     invariant every timing: Timing {
       if @allows(timing)
           and Timing { ..timing, turn_at: none } == unturned
-          and (timing.turn_at else -1) < turn_at {
+          and timing.sort_key(:turn) < turn_at {
         @tip_for(timing) <= best
       }
     }

@@ -1,6 +1,6 @@
 // The cue on a steak's > line: when to turn it or rest it, if it stays on its patch.
 import ./grill { Heat, Steak }
-import ./kitchen { Grilling, seconds_for }
+import ./kitchen { Grilling, turn_seconds }
 import ./orders { Order }
 
 // A run of seconds, including both ends.
@@ -46,7 +46,7 @@ pub fn cue(order: Order, on: Grilling, now: Int) -> Cue? {
   // The best times to turn are those that leave the most room for the rest.
   rooms = List.filled_by(ripe.to - now + 1, delay => {
     turned = on.steak.cooked(heat, delay).turned()
-    window = rest_window(ripe, turned, heat, now + delay, now + delay + seconds_for(:turn(0)))
+    window = rest_window(ripe, turned, heat, now + delay, now + delay + turn_seconds)
     if window is some(found) { found.to - found.from + 1 } else { 0 }
   })
 
@@ -82,7 +82,7 @@ fn overdone_cue(order: Order, on: Grilling, now: Int) -> Cue {
     }
   }
 
-  for at in now + seconds_for(:turn(0))..=order.due {
+  for at in now + turn_seconds..=order.due {
     tip = order.earnings(on.steak.turned().cooked(on.patch.heat, at - now))
     if tip > best {
       return Cue { advice: :turn_overdone, window: Window.only(now) }
@@ -107,7 +107,7 @@ fn slow_cue(order: Order, on: Grilling, now: Int) -> Cue? {
   }
 
   half = order.grade.low / 2
-  last = order.due - seconds_for(:turn(0))
+  last = order.due - turn_seconds
   if now > last or on.steak.up.doneness() >= half - early_margin { return none }
   if half < on.steak.down.doneness() <= half + late_margin {
     return Cue { advice: :turn_slow, window: Window.only(now) }

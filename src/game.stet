@@ -384,10 +384,6 @@ pub fn Game.view(self) -> List<Text> {
 
   if @kitchen.is_over() { return story.ending(@kitchen) }
   var lines = board.draw(@kitchen, @computer.schedule, @booked)
-  lines.push(prompt)
+  lines.push(board.prompt)
   lines
 }
-
-const prompt: Text =
-  "Your move: claim N PATCH {seconds_for(:start(0, :a))}s, turn N {seconds_for(:turn(0))}s, "
-    + "move N PATCH {seconds_for(:move(0, :a))}s, rest N {seconds_for(:rest(0))}s, wait, help"

@@ -182,8 +182,6 @@ test "nor one after which an unbooked steak could earn less" (seed: Int) {
   }
 }
 
-expect prompt == "Your move: claim N PATCH 6s, turn N 2s, move N PATCH 3s, rest N 4s, wait, help"
-
 test "plain waits never sleep through a steak's last second" (
   seed: Int,
   id: OrderId,

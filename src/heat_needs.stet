@@ -1,6 +1,6 @@
 // Which heat a steak needs to move to, and so which patches its cook depends on.
 import ./grill { Heat, Patch, Steak }
-import ./kitchen { Cook, Grilling, Kitchen, order_ids, seconds_for }
+import ./kitchen { Cook, Grilling, Kitchen, move_seconds, order_ids }
 import ./orders { Order, OrderId, Wish }
 
 // Whether the steak should move to this heat: for its diner's wish, or once that's met or out of
@@ -45,7 +45,7 @@ fn fewest_flaws(order: Order, steak: Steak, from: Heat, to: Heat, left: Int) -> 
 
 // A steak can't come off while its cook is still busy moving it.
 fn least_stay(from: Heat, to: Heat) -> Size {
-  if from == to { 0 } else { seconds_for(:move(0, :a)) }
+  if from == to { 0 } else { move_seconds }
 }
 
 // The cook's steaks that need this patch's heat.

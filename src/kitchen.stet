@@ -20,11 +20,16 @@ pub type Action =
   | rest(OrderId)  // Takes the steak off the grill, and serves it.
   | wait(Pause)
 
+pub const start_seconds = 6
+pub const turn_seconds = 2
+pub const move_seconds = 3
+pub const rest_seconds = 4
+
 pub table seconds_for(action: Action) -> Pause {
-  :start(_, _)   => 6
-  :turn(_)       => 2
-  :move(_, _)    => 3
-  :rest(_)       => 4
+  :start(_, _)   => start_seconds
+  :turn(_)       => turn_seconds
+  :move(_, _)    => move_seconds
+  :rest(_)       => rest_seconds
   :wait(seconds) => seconds
 }
 

@@ -71,10 +71,15 @@ pub fn Order.earnings(self, steak: Steak) -> Int {
   // Each flaw halves the tip, rounded down.
   claim result == -5 or result == @tip / [1, 2, 4, 8][flaw_count(self, steak)]
 
+  tip = @earnings_if_even(steak)
+  if tip == -fine or steak.is_even() { tip } else { tip / 2 }
+}
+
+// What the steak would earn if it had been turned at just the right time.
+pub fn Order.earnings_if_even(self, steak: Steak) -> Int {
   if @sends_back(steak) { return -fine }
   var tip: Int = @tip
   if @miss(steak) != 0 { tip /= 2 }
-  if not steak.is_even() { tip /= 2 }
   if @unmet_wish(steak) is not none { tip /= 2 }
   tip
 }

@@ -1,7 +1,7 @@
 // Chooses a timing for each steak, so that no two clash. Five steaks can have thousands of timings
 // each, which is far too many to try in every combination.
 import ./clashes { clash, clashes_with_step, footprint_of, shared_footprint }
-import ./timings { StepKind, Timing }
+import ./timings { StepKind, Timing, left_out }
 
 part proofs/timing_search
 
@@ -74,9 +74,9 @@ fn soonest_for(steak: Size, choices: Choices, take best: BookedTimings) -> Booke
   loop {
     invariant is_answer(best, choices)
     decreases (
-      (best[steak].move_at else -1) + 1,
+      best[steak].sort_key(:move) - left_out,
       best[steak].rest_at,
-      (best[steak].turn_at else -1) + 1,
+      best[steak].sort_key(:turn) - left_out,
     )
 
     var sooner = copy choices
@@ -191,7 +191,7 @@ fn midpoint(timings: [Timing], step: StepKind) -> (Int, Int)? {
   seconds = timings.filter_map(timing => timing.second_of(step))
   first = try seconds.min()
   last = try seconds.max()
-  if timings.any(timing => timing.second_of(step) is none) { return (-1, last - first + 1) }
+  if timings.any(timing => timing.second_of(step) is none) { return (left_out, last - first + 1) }
   if first < last { ((first + last) / 2, last - first + 1) } else { none }
 }
 
@@ -222,10 +222,7 @@ fn halves(choices: Choices, split: Split) -> (Choices, Choices) {
   (early, late)
 }
 
-// A step that's left out counts as coming before second 0.
-fn is_by(timing: Timing, step: StepKind, second: Int) -> Bool {
-  (timing.second_of(step) else -1) <= second
-}
+fn is_by(timing: Timing, step: StepKind, second: Int) -> Bool { timing.sort_key(step) <= second }
 
 // The steaks have no timings left that could go together.
 data Stuck {}

@@ -1,6 +1,6 @@
 // The ways to time one booked steak's steps so that it earns its full tip.
 import ./grill { Heat, Patch, Steak }
-import ./kitchen { Action, Kitchen, seconds_for }
+import ./kitchen { Action, Kitchen, move_seconds, turn_seconds }
 import ./orders { OrderId, Second }
 import ./outlook { outlook_of }
 import ./schedule { Schedule, Step }
@@ -26,6 +26,11 @@ pub fn Timing.second_of(self, step: StepKind) -> Second? {
   }
 }
 
+// When timings are put in order or split, a step that's left out comes before second 0.
+pub const left_out = -1
+
+pub fn Timing.sort_key(self, step: StepKind) -> Int { @second_of(step) else left_out }
+
 pub fn Timing.steps(self) -> Schedule {
   claim every step: Step { result.has(step) == is_step(self, step.at, step.action) }
 
@@ -39,10 +44,7 @@ pub fn Timing.steps(self) -> Schedule {
 // The earlier move is preferred, then the earlier rest, and then no turn or else the earlier one.
 pub fn Timing.is_sooner(self, other: Timing) -> Bool { @rank() < other.rank() }
 
-fn Timing.rank(self) -> (Int, Int, Int) { (@move_at else -1, @rest_at, @turn_at else -1) }
-
-pub const move_seconds = seconds_for(:move(0, :a))
-pub const turn_seconds = seconds_for(:turn(0))
+fn Timing.rank(self) -> (Int, Int, Int) { (@sort_key(:move), @sort_key(:rest), @sort_key(:turn)) }
 
 // Whether a turn in this second would overlap the move.
 pub fn Timing.is_moving_during_turn(self, turn_at: Int) -> Bool {
