@@ -2,7 +2,7 @@
 import ./grill { Patch, is_in_letter_order }
 import ./kitchen { Action, Kitchen, order_ids }
 import ./clashes
-import ./orders { OrderId, order_count }
+import ./orders { OrderId, last_second, order_count }
 import ./outlook { outlook_of }
 import ./timing_search {
   Choices, BookedTimings, beats_at, differ_only_in_seconds, find, is_answer, soonest,
@@ -190,7 +190,7 @@ fn choices_for(kitchen: Kitchen, bookings: [Booking]) -> Choices {
 
 // A steak that isn't booked holds its patch through its due second.
 fn free_from(kitchen: Kitchen, bookings: [Booking], patch: Patch) -> Int {
-  claim every at in kitchen.clock(:player)..=1000 {
+  claim every at in kitchen.clock(:player)..=last_second {
     (at >= result) == is_cleared(kitchen, bookings, patch, at)
   }
 

@@ -4,7 +4,7 @@ import ./cues { cue }
 import ./grill { Patch }
 import ./heat_needs { steaks_needing }
 import ./kitchen { Cook, Grilling, Kitchen, Pause, order_ids }
-import ./orders { Order, OrderId }
+import ./orders { Order, OrderId, last_second }
 
 // Whether the cook should be turning, moving or resting one of their steaks in this second. Those
 // that are booked go by their timings, and not by cues.
@@ -44,7 +44,7 @@ pub fn calls_within(order: Order, on: Grilling, now: Int, seconds: Pause) -> Boo
 }
 
 fn left_alone(on: Grilling, seconds: Size) -> Grilling {
-  proved require on.steak.age() + seconds <= 1000
+  proved require on.steak.age() + seconds <= last_second
 
   Grilling { ..on, steak: on.steak.cooked(on.patch.heat, seconds) }
 }

@@ -25,7 +25,11 @@ pub const order_count = 12
 
 // An order's place in the list. The player sees it counted from 1.
 pub type OrderId = Int where 0 <= it < order_count
-pub type Second = Int where 0 <= it <= 1000
+
+// No order is due later than this, so every evening is over after it.
+pub const last_second = 1000
+
+pub type Second = Int where 0 <= it <= last_second
 pub type Tip = Int where 8 <= it <= 100
 
 // `due` is the last second at which the steak may come off the grill.

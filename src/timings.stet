@@ -1,7 +1,9 @@
-// The ways to time one booked steak's steps so that it earns its full tip.
+// When one steak is moved, turned and rested, and how it then comes out. A booking picks from the
+// timings that earn the full tip, and an unbooked steak's best tip is the most that any earns.
 import ./grill { Heat, Patch, Steak }
-import ./kitchen { Action, Kitchen, move_seconds, turn_seconds }
-import ./orders { OrderId, Second }
+import ./kitchen { Action, Grilling, Kitchen }
+import ./leeway { Leeway }
+import ./orders { OrderId, Second, last_second }
 import ./outlook { outlook_of }
 import ./schedule { Schedule, Step }
 import ./workable { doneness_gained, is_orderly, is_step, pays, seconds_on }
@@ -31,6 +33,8 @@ pub const left_out = -1
 
 pub fn Timing.sort_key(self, step: StepKind) -> Int { @second_of(step) else left_out }
 
+pub spec fn Timing.unturned(self) -> Timing { Timing { ..self, turn_at: none } }
+
 pub fn Timing.steps(self) -> Schedule {
   claim every step: Step { result.has(step) == is_step(self, step.at, step.action) }
 
@@ -46,11 +50,6 @@ pub fn Timing.is_sooner(self, other: Timing) -> Bool { @rank() < other.rank() }
 
 fn Timing.rank(self) -> (Int, Int, Int) { (@sort_key(:move), @sort_key(:rest), @sort_key(:turn)) }
 
-// Whether a turn in this second would overlap the move.
-pub fn Timing.is_moving_during_turn(self, turn_at: Int) -> Bool {
-  @move_at is some(at) and at - turn_seconds < turn_at < at + move_seconds
-}
-
 // Every timing that earns the full tip on the player's steak, if it may be moved to `finish` from
 // the second `free_from` on. The soonest is listed first.
 pub fn timings_for(kitchen: Kitchen, id: OrderId, finish: Patch, free_from: Int) -> List<Timing> {
@@ -64,89 +63,65 @@ pub fn timings_for(kitchen: Kitchen, id: OrderId, finish: Patch, free_from: Int)
 
   on = kitchen.steak_of(:player, id) else return []
   order = kitchen.orders[id]
-  ready = kitchen.clock(:player)
-  var moves = List<Second?>()
-  if finish == on.patch {
-    moves.push(none)
-  } else {
-    for at in max(ready, free_from)..order.due {
-      invariant every move: Second? {
-        moves.has(move) == (move is some(second) and max(ready, free_from) <= second < at)
-      }
-
-      moves.push(at)
-    }
-  }
-
+  leeway = Leeway { id, start: on.patch, ready: kitchen.clock(:player), due: order.due }
+  now = kitchen.now()
+  candidates = leeway.unturned_timings(finish, free_from)
   spec outlook = outlook_of(kitchen, :player)
-  var timings = List<Timing>()
-  for done, move_at in moves {
+  var paying = List<Timing>()
+  for unturned in candidates {
     invariant every timing: Timing {
-      timings.has(timing)
-        == (timing.id == id
-          and timing.finish == finish
-          and pays(outlook, timing)
-          and moves[..done].has(timing.move_at))
+      if _rest.will_give(timing) { candidates.will_give(timing) }
     }
 
-    spec earlier = timings
-    moved = if move_at is some(at) { at + move_seconds } else { ready }
-    for rest_at in moved..order.due + 1 {
-      invariant every timing: Timing {
-        timings.has(timing)
-          == (earlier.has(timing)
-            or (timing.id == id
-              and timing.finish == finish
-              and pays(outlook, timing)
-              and timing.move_at == move_at
-              and timing.rest_at < rest_at))
+    invariant every timing: Timing {
+      paying.has(timing)
+        == (candidates.will_give(timing.unturned())
+          and not _rest.will_give(timing.unturned())
+          and pays(outlook, timing))
+    }
+
+    decreases _rest.most_left()
+
+    prove every timing: Timing {
+      if timing.unturned() == unturned and pays(outlook, timing) {
+        order.heat_flaws(unturned.served(on.steak, now)) == 0
+      }
+    } by {
+      a_flawless_steak_pays(kitchen, on, timing)
+    }
+
+    if order.heat_flaws(unturned.served(on.steak, now)) > 0 { continue }
+    spec earlier = paying
+    turns = leeway.with_each_turn(unturned)
+    for done, timing in turns {
+      invariant every other: Timing {
+        paying.has(other)
+          == (earlier.has(other) or (turns[..done].has(other) and pays(outlook, other)))
       }
 
-      unturned = Timing { id, start: on.patch, finish, move_at, turn_at: none, rest_at }
-      timings.append(with_each_turn(kitchen, unturned, on.steak))
+      proof a_flawless_steak_pays(kitchen, on, timing)
+      if timing.served(on.steak, now).is_even() { paying.push(timing) }
     }
   }
 
-  timings
+  paying
 }
 
-// Each timing with this move and this rest that earns the full tip.
-fn with_each_turn(kitchen: Kitchen, unturned: Timing, steak: Steak) -> List<Timing> {
-  proved require kitchen.steak_of(:player, unturned.id) is some(on)
-    and on.patch == unturned.start
-    and on.steak == steak
-  proved require unturned.turn_at is none and is_orderly(unturned, kitchen.clock(:player))
-  proved require unturned.rest_at <= kitchen.orders[unturned.id].due
+// A turn only decides whether the steak is even, so its other flaws can be judged without it.
+proof fn a_flawless_steak_pays(kitchen: Kitchen, on: Grilling, timing: Timing) {
+  spec order = kitchen.orders[timing.id]
 
-  claim every timing: Timing {
-    result.has(timing)
-      == (Timing { ..timing, turn_at: none } == unturned
-        and pays(outlook_of(kitchen, :player), timing))
-  }
+  require kitchen.steak_of(:player, timing.id) == on, timing.start == on.patch
+  require is_orderly(timing, kitchen.clock(:player)), timing.rest_at <= order.due
 
-  served = unturned.served(steak, kitchen.now())
-  if kitchen.orders[unturned.id].heat_flaws(served) > 0 { return [] }
-
-  var timings = List<Timing>()
-  if served.is_even() { timings.push(unturned) }
-  for turn_at in kitchen.clock(:player)..unturned.rest_at - turn_seconds + 1 {
-    invariant every timing: Timing {
-      timings.has(timing)
-        == (Timing { ..timing, turn_at: none } == unturned
-          and (timing.turn_at is none or (timing.turn_at else 0) < turn_at)
-          and pays(outlook_of(kitchen, :player), timing))
-    }
-
-    if unturned.is_moving_during_turn(turn_at) { continue }
-    timing = Timing { ..unturned, turn_at }
-    if timing.served(steak, kitchen.now()).is_even() { timings.push(timing) }
-  }
-
-  timings
+  claim pays(outlook_of(kitchen, :player), timing)
+    == (order.heat_flaws(timing.unturned().served(on.steak, kitchen.now())) == 0
+      and timing.served(on.steak, kitchen.now()).is_even())
 }
 
-// The steak, which is like this at `now`, as it will be when it's rested.
-pub fn Timing.served(self, steak: Steak, now: Int) -> Steak {
+// The steak, which is like this at `now`, as it will be when it's rested. The searches spend most
+// of their time here, so it's inline.
+pub inline fn Timing.served(self, steak: Steak, now: Int) -> Steak {
   proved require steak.age() <= now <= (@turn_at else now) <= @rest_at
 
   claim every heat: Heat {
@@ -159,7 +134,7 @@ pub fn Timing.served(self, steak: Steak, now: Int) -> Steak {
 
 // The steak after its down side has cooked from one second to another, on either patch.
 fn Timing.cooked(self, steak: Steak, from: Int, to: Int) -> Steak {
-  proved require steak.age() <= from <= to <= 1000
+  proved require steak.age() <= from <= to <= last_second
 
   claim result.up == steak.up
   claim result.down.doneness() == steak.down.doneness() + doneness_gained(self, from, to)
