@@ -51,6 +51,10 @@ pub fn bookings_in(booked: BookedTimings) -> List<Booking> {
   booked.map(timing => Booking { id: timing.id, finish: timing.finish })
 }
 
+pub fn is_booked(booked: BookedTimings, id: OrderId) -> Bool {
+  booked.any(timing => timing.id == id)
+}
+
 // The booking takes the place of any earlier one for its steak.
 pub fn with_booking(bookings: [Booking], booking: Booking) -> List<Booking> {
   claim if is_in_number_order(bookings) { is_in_number_order(result) }

@@ -6,12 +6,20 @@ import ./heat_needs { steaks_needing }
 import ./kitchen { Cook, Grilling, Kitchen, Pause, order_ids }
 import ./orders { Order, OrderId, last_second }
 
-// Whether the cook should be turning, moving or resting one of their steaks in this second. Those
-// that are booked go by their timings, and not by cues.
-pub fn is_called(kitchen: Kitchen, cook: Cook, booked_ids: [OrderId] = []) -> Bool {
+// Whether the cook should be turning, moving or resting one of their steaks in this second, or
+// one would be due or say NOW in the `seconds` from now on. Those that are booked go by their
+// timings, and not by cues.
+pub fn is_called(
+  kitchen: Kitchen,
+  cook: Cook,
+  booked_ids: [OrderId] = [],
+  seconds: Pause = 1,
+) -> Bool {
   claim every id: OrderId {
     if not booked_ids.has(id) and kitchen.steak_of(cook, id) is some(on) {
-      result or not is_last_chance(kitchen, id, on)
+      result
+        or not (is_last_chance(kitchen, id, on)
+          or calls_within(kitchen.orders[id], on, kitchen.now(), seconds))
     }
   }
 
@@ -22,7 +30,7 @@ pub fn is_called(kitchen: Kitchen, cook: Cook, booked_ids: [OrderId] = []) -> Bo
     or order_ids.any(id => {
       not booked_ids.has(id)
         and kitchen.steak_of(cook, id) is some(on)
-        and (calls_within(kitchen.orders[id], on, kitchen.now(), 1)
+        and (calls_within(kitchen.orders[id], on, kitchen.now(), seconds)
           or is_last_chance(kitchen, id, on))
     })
 }

@@ -5,7 +5,7 @@ import ./orders { OrderId, order_count }
 
 pub type Command =
   | act(Action)
-  | stand_by
+  | plain_wait
   | book(OrderId, Patch, Patch?)
   | book_anywhere(OrderId)
   | fit(OrderId)
@@ -43,7 +43,7 @@ pub fn parse(line: Str) -> Command {
     ("turn" | "t", _) => fail Mistake.turn_usage
     ("rest" | "r", [id]) => :act(:rest(parse_order(id)))
     ("rest" | "r", _) => fail Mistake.rest_usage
-    ("wait" | "w", []) => :stand_by
+    ("wait" | "w", []) => :plain_wait
     ("wait" | "w", [seconds]) => :act(:wait(parse_pause(seconds)))
     ("wait" | "w", _) => fail Mistake.bad_pause
     ("book" | "b", [id]) => :book_anywhere(parse_order(id))

@@ -1,14 +1,12 @@
 // One evening against the computer, seen from the player's turns.
 import ./board
 import ./bookings {
-  Booking, Objection, bookings_after, bookings_in, can_work, is_for, is_in_number_order,
+  Booking, Objection, bookings_after, bookings_in, can_work, is_booked, is_for, is_in_number_order,
   with_booking,
 }
-import ./calls
-import ./chances
 import ./computer { Computer }
 import ./grill { Patch, is_in_letter_order }
-import ./kitchen { Action, Kitchen, Refusal, is_next, order_ids, seconds_for }
+import ./kitchen { Action, Kitchen, Refusal, is_next, seconds_for }
 import ./orders { OrderId }
 import ./outlook { outlook_of }
 import ./story
@@ -17,7 +15,11 @@ import ./workable { has_taken_a_patch, is_a_turn_later, keeps_to_timings, works 
 
 part proofs/game
 
-pub type Game { pub readonly kitchen: Kitchen, computer: Computer, booked: BookedTimings = [] }
+pub type Game {
+  pub readonly kitchen: Kitchen,
+  pub readonly computer: Computer,
+  pub readonly booked: BookedTimings = [],
+}
   // The player is only ever asked on their own turn.
   claim @kitchen.is_over() or @kitchen.next_cook() == :player
   // The booked timings always work.
@@ -35,7 +37,7 @@ pub spec fn Game.is_assured(self, id: OrderId) -> Bool {
   outlook.is_assured(@kitchen, :computer, @computer.schedule, id)
 }
 
-spec fn is_newly_claimed(before: Kitchen, after: Kitchen, id: OrderId) -> Bool {
+pub spec fn is_newly_claimed(before: Kitchen, after: Kitchen, id: OrderId) -> Bool {
   before.statuses[id] == :open and after.statuses[id].cook() == :computer
 }
 
@@ -137,8 +139,6 @@ fn replan(edit booked: BookedTimings, kitchen: Kitchen, wanted: [Booking]) -> Li
   lost = wanted.filter(booking => not is_booked(booked, booking.id))
   lost.map(booking => story.lost_booking(booking.id, kitchen.now()))
 }
-
-fn is_booked(booked: BookedTimings, id: OrderId) -> Bool { booked.any(timing => timing.id == id) }
 
 // Claims an order for the patch and books it. With no `finish`, it's to finish on that patch. It
 // may be a steak that the player already has, if there's no `finish` or it lies on the patch.
@@ -284,83 +284,8 @@ pub fn Game.drop(edit self, id: OrderId) -> List<Text> {
   replan(edit @booked, @kitchen, wanted)
 }
 
-// Waits a second at a time, until one of the player's steaks needs them, a booking is lost or a
-// patch comes free.
-pub fn Game.stand_by(edit self) -> List<Text> {
-  claim fails == (old @kitchen).is_over()
-  claim never panics
-  claim terminates
-  claim if succeeds { @kitchen.is_over() or @kitchen.now() > (old @kitchen).now() }
-  claim every id: OrderId {
-    if is_newly_claimed(old @kitchen, @kitchen, id) or (old self).is_assured(id) { @is_assured(id) }
-  }
-
-  // It only waits, and after its first second, never through an unbooked steak's last chance.
-  claim before Game.play(_, action, _) { action == :wait(1) }
-  claim before Game.play(game, _, _) {
-    game.kitchen.now() == (old @kitchen).now() or not game.has_last_chance()
-  }
-
-  var events = List<Text>()
-  loop {
-    invariant every id: OrderId {
-      if is_newly_claimed(old @kitchen, @kitchen, id) or (old self).is_assured(id) {
-        @is_assured(id)
-      }
-    }
-
-    invariant @kitchen.is_over() == (old @kitchen).is_over()
-      and @kitchen.now() >= (old @kitchen).now()
-    decreases max(1001 - @kitchen.now(), 0)
-
-    taken = Patch.all.filter(patch => not @kitchen.is_free(patch))
-    had_booked = @booked.size
-    events.append(@play(:wait(1)))
-    has_freed = taken.any(patch => @kitchen.is_free(patch))
-    has_lost = @booked.size < had_booked
-    if has_freed or has_lost or @kitchen.is_over() or @is_player_needed() { return events }
-  }
-}
-
-// Takes the booked step that's due, after a plain wait if none is yet. The wait may end sooner, and
-// an unbooked steak may keep it from going on to the step.
-pub fn Game.go(edit self) -> List<Text> {
-  // No booked step is ever refused.
-  claim fails == (old @booked).is_empty()
-  claim if fails { self == old self }
-
-  // Once it has waited, it takes no step during which an unbooked steak is due or says NOW.
-  claim before Game.play(game, action, _) {
-    action is :wait(_) or game == old self or game.is_quiet_during(action)
-  }
-
-  if @booked.is_empty() { fail Objection.nothing_booked }
-  if @due_step() is some(step) { return @play(step) }
-  var events = @stand_by()
-  if @due_step() is some(step) and not @would_neglect(step) { events.append(@play(step)) }
-  events
-}
-
-// Whether an unbooked steak needs the player now, or would be due or say NOW during the step.
-fn Game.would_neglect(self, step: Action) -> Bool {
-  claim result or @is_quiet_during(step)
-
-  calls.is_called(@kitchen, :player, @booked_ids()) or order_ids.any(id => {
-    not is_booked(@booked, id)
-      and @kitchen.steak_of(:player, id) is some(on)
-      and calls.calls_within(@kitchen.orders[id], on, @kitchen.now(), seconds_for(step))
-  })
-}
-
-fn Game.is_player_needed(self) -> Bool {
-  claim result or not @has_last_chance()
-
-  @due_step() is not none or calls.is_called(@kitchen, :player, @booked_ids())
-}
-
-fn Game.booked_ids(self) -> List<OrderId> { @booked.map(timing => timing.id) }
-
-fn Game.due_step(self) -> Action? {
+// The booked step that's to be taken in this second.
+pub fn Game.due_step(self) -> Action? {
   claim if result is some(step) { @kitchen.refusal(step) is none }
 
   step = try bookings.step_at(@booked, @kitchen.now())

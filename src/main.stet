@@ -7,6 +7,7 @@ import ./game { Game }
 import ./kitchen { Kitchen, Refusal }
 import ./orders
 import ./story
+import ./waiting
 
 // A scheduling duel over twelve steaks. Type help in the game for the rules.
 data Options {
@@ -24,12 +25,12 @@ fn print_lines(lines: [Text]) {
 fn obey(edit game: Game, typed: Command) {
   match typed {
     :act(action) => print_lines(game.play(action))
-    :stand_by => print_lines(game.stand_by())
+    :plain_wait => print_lines(waiting.plain_wait(edit game))
     :book(id, patch, finish) => print_lines(game.book(id, patch, finish))
     :book_anywhere(id) => print_lines(game.book_anywhere(id))
     :fit(id) => return print_lines(game.fit(id))
     :drop(id) => print_lines(game.drop(id))
-    :go => print_lines(game.go())
+    :go => print_lines(waiting.go(edit game))
     :look => {}
     :help => return Console.print(help)
     :quit => return

@@ -1,22 +1,5 @@
-// The terms for the claims about a plain wait, `go`, and a `book` that names no patch.
+// The terms for the claims about `book` and `fit`.
 part of game
-
-spec fn Game.has_last_chance(self) -> Bool {
-  any id: OrderId {
-    not is_booked(@booked, id)
-      and @kitchen.steak_of(:player, id) is some(on)
-      and chances.is_last_chance(@kitchen, id, on)
-  }
-}
-
-// Whether no unbooked steak, left alone, is due or says NOW in any second that the action takes.
-spec fn Game.is_quiet_during(self, action: Action) -> Bool {
-  every id: OrderId {
-    if not is_booked(@booked, id) and @kitchen.steak_of(:player, id) is some(on) {
-      not calls.calls_within(@kitchen.orders[id], on, @kitchen.now(), seconds_for(action))
-    }
-  }
-}
 
 // The game and the events once the player has named the patch.
 fn after_book(take game: Game, id: OrderId, patch: Patch) -> (Game, List<Text>) {
