@@ -1,19 +1,17 @@
-// One evening against the computer, seen from the player's turns.
+// One evening against the computer, seen from the player's turns. It plays the computer's replies,
+// and keeps the booked timings working.
 import ./board
 import ./bookings {
-  Booking, Objection, bookings_after, bookings_in, can_work, is_booked, is_for, is_in_number_order,
+  Booking, bookings_after, bookings_in, can_work, is_booked, is_for, is_in_number_order,
   with_booking,
 }
 import ./computer { Computer }
-import ./grill { Patch, is_in_letter_order }
-import ./kitchen { Action, Kitchen, Refusal, is_next, seconds_for }
+import ./kitchen { Action, Kitchen, is_next, seconds_for }
 import ./orders { OrderId }
 import ./outlook { outlook_of }
 import ./story
 import ./timing_search { BookedTimings }
 import ./workable { has_taken_a_patch, is_a_turn_later, keeps_to_timings, works }
-
-part proofs/game
 
 pub type Game {
   pub readonly kitchen: Kitchen,
@@ -126,6 +124,28 @@ pub fn Game.play(edit self, action: Action, booking: Booking? = none) -> List<Te
   events + replan(edit @booked, @kitchen, wanted)
 }
 
+// Books just these steaks. Returns false, and changes nothing, unless some timings work for them
+// all.
+pub fn Game.book_all(edit self, wanted: [Booking]) -> Bool {
+  proved require is_in_number_order(wanted)
+
+  claim result == can_work(old @kitchen, wanted)
+  claim @kitchen == old @kitchen and @computer == old @computer
+  claim result or self == old self
+
+  @booked = bookings.soonest_timings(@kitchen, wanted) else return false
+  true
+}
+
+// Books the best-paid set of these steaks that works, and tells of each of the others.
+pub fn Game.book_best_paid(edit self, wanted: [Booking]) -> List<Text> {
+  proved require is_in_number_order(wanted)
+
+  claim @kitchen == old @kitchen and @computer == old @computer
+
+  replan(edit @booked, @kitchen, wanted)
+}
+
 // Works out the timings afresh, and tells of each booking that no longer fits.
 fn replan(edit booked: BookedTimings, kitchen: Kitchen, wanted: [Booking]) -> List<Text> {
   proved require is_in_number_order(wanted)
@@ -138,150 +158,6 @@ fn replan(edit booked: BookedTimings, kitchen: Kitchen, wanted: [Booking]) -> Li
   booked = bookings.best_paid_timings(kitchen, wanted)
   lost = wanted.filter(booking => not is_booked(booked, booking.id))
   lost.map(booking => story.lost_booking(booking.id, kitchen.now()))
-}
-
-// Claims an order for the patch and books it. With no `finish`, it's to finish on that patch. It
-// may be a steak that the player already has, if there's no `finish` or it lies on the patch.
-pub fn Game.book(edit self, id: OrderId, patch: Patch, finish: Patch?) -> List<Text> {
-  spec before = old @kitchen
-  spec is_mine = before.steak_of(:player, id) is some(on) and (finish is none or on.patch == patch)
-  spec asked = with_booking(bookings_in(old @booked), Booking { id, finish: finish else patch })
-
-  // It's refused just when a claim would be, or when no timings work, and that costs nothing.
-  claim if is_mine {
-    succeeds == can_work(before, asked)
-  } else if after_claim(before, id, patch) returns claimed {
-    succeeds == can_work(claimed, asked)
-  } else {
-    fails Refusal
-  }
-
-  // The pairs of patches that it accepts are just those that `fit` lists.
-  claim if finish is some(named) { succeeds == (old self).has_way(id, patch, named) }
-
-  claim if fails { self == old self }
-  claim if is_mine { @kitchen == before and @computer == old @computer }
-
-  booking = Booking { id, finish: finish else patch }
-  wanted = with_booking(bookings_in(@booked), booking)
-  if @kitchen.steak_of(:player, id) is some(on) and (finish is none or on.patch == patch) {
-    @booked = bookings.soonest_timings(@kitchen, wanted) else fail Objection.no_fit_that_way(id)
-    return []
-  }
-
-  if not bookings.are_workable(after_claim(@kitchen, id, patch), wanted) {
-    fail Objection.no_fit_that_way(id)
-  }
-
-  @play(:start(id, patch), booking)
-}
-
-// Books an open order or one of the player's steaks, on a patch that's chosen for it.
-pub fn Game.book_anywhere(edit self, id: OrderId) -> List<Text> {
-  spec before = old self
-
-  // It's accepted just when some patch would be, and then does just what naming that patch does.
-  claim succeeds == any patch: Patch { before.would_book(id, patch) }
-  claim if succeeds {
-    any patch: Patch {
-      before.is_first_choice(id, patch)
-        and after_book(before, id, patch) returns named
-        and named == (self, result)
-    }
-  }
-
-  claim if fails { self == before }
-  claim (fails Refusal(_))
-    == (before.kitchen.statuses[id] != :open and before.kitchen.steak_of(:player, id) is none)
-
-  // The player is told that it doesn't fit only when no timings work, with any patches at all.
-  claim if fails Objection(_) {
-    if before.has_any_way(id) {
-      fails Objection.fits_only_with_a_move(_)
-    } else {
-      fails Objection.no_fit_at_all(_)
-    }
-  }
-
-  @book(id, @patch_for(id), none)
-}
-
-// The first patch that `book` would accept by itself. A steak stays where it starts if it can.
-fn Game.patch_for(self, id: OrderId) -> Patch {
-  claim succeeds == any patch: Patch { @would_book(id, patch) }
-  claim if succeeds { @is_first_choice(id, result) }
-  claim (fails Refusal(_))
-    == (@kitchen.statuses[id] != :open and @kitchen.steak_of(:player, id) is none)
-  claim if fails Objection(_) {
-    if @has_any_way(id) {
-      fails Objection.fits_only_with_a_move(_)
-    } else {
-      fails Objection.no_fit_at_all(_)
-    }
-  }
-
-  ways = @ways_to_book(id)
-  if ways.first_where(((start, finishes)) => finishes.has(start)) is some(way) { return way.0 }
-
-  // Any way that's left has a move, and an open order would need two patches named for that.
-  moving = ways.first_where(way => not way.1.is_empty()) else fail Objection.no_fit_at_all(id)
-  prove @has_way(id, moving.0, moving.1[0])
-  if @kitchen.statuses[id] == :open { fail Objection.fits_only_with_a_move(id) }
-  moving.1[0]
-}
-
-// Lists the ways in which `book` would accept the order.
-pub fn Game.fit(self, id: OrderId) -> List<Text> { story.ways_to_book(id, @ways_to_book(id)) }
-
-// Each patch that the order could start on, from A to E, with those that it could then finish on.
-fn Game.ways_to_book(self, id: OrderId) -> List<(Patch, List<Patch>)> {
-  claim fails == (@kitchen.statuses[id] != :open and @kitchen.steak_of(:player, id) is none)
-  claim if succeeds {
-    every start: Patch {
-      every finish: Patch {
-        @has_way(id, start, finish) == any way in result { way.0 == start and way.1.has(finish) }
-      }
-    }
-  }
-
-  claim if succeeds {
-    is_in_letter_order(result.map(way => way.0))
-      and every way in result { is_in_letter_order(way.1) }
-  }
-
-  claim if @kitchen.steak_of(:player, id) is some(on) {
-    succeeds and result.size == 1 and result[0].0 == on.patch
-  }
-
-  others = bookings_in(@booked)
-  if @kitchen.steak_of(:player, id) is some(on) {
-    return [(on.patch, bookings.finishes_for(@kitchen, others, id))]
-  }
-
-  if @kitchen.statuses[id] != :open { fail Refusal.not_open(id) }
-  var ways = List<(Patch, List<Patch>)>()
-  for start in Patch.all {
-    if not @kitchen.is_free(start) { continue }
-    ways.push((start, bookings.finishes_for(after_claim(@kitchen, id, start), others, id)))
-  }
-
-  ways
-}
-
-// The kitchen just after the player's claim, before the computer has replied.
-fn after_claim(take kitchen: Kitchen, id: OrderId, patch: Patch) -> Kitchen {
-  kitchen.act(:start(id, patch))
-  kitchen
-}
-
-// Ends a booking. Its steak then holds its patch, which other bookings may have counted on.
-pub fn Game.drop(edit self, id: OrderId) -> List<Text> {
-  claim @kitchen == old @kitchen and @computer == old @computer
-  claim if fails { self == old self }
-
-  if not is_booked(@booked, id) { fail Objection.not_booked(id) }
-  wanted = bookings_in(@booked).filter(booking => booking.id != id)
-  replan(edit @booked, @kitchen, wanted)
 }
 
 // The booked step that's to be taken in this second.

@@ -1,10 +1,8 @@
 import random
-import ./command
-import ./fixtures { after, kitchen_with, loses_by_waiting, meddle, medium }
+import ./fixtures { kitchen_with, meddle, medium }
+import ./grill { Patch }
 import ./kitchen { order_ids }
-import ./orders { Order, OrderId, deal }
-import ./players { dabble }
-import ./waiting { go, plain_wait }
+import ./orders { Order, deal }
 
 test "against a random player, the game reaches its end and every board fits the screen" (
   seed: Int,
@@ -117,130 +115,5 @@ test "the board shows Remy's move unless the player's steak would still be there
     expect lines.filter(line => line.contains("blocking")).map(line => "{line.trim()}").sorted()
       == warnings.sorted()
     _ = game.play(get_in_the_way(game, edit rng))
-  }
-}
-
-fn accepts(take game: Game, id: OrderId, patch: Patch, finish: Patch?) -> Bool {
-  _ = game.book(id, patch, finish) catch _ { return false }
-  true
-}
-
-test "fit lists just what book would accept" (seed: Int) {
-  var game = Game.new(Kitchen.new(deal(seed))), rng = random.new(seed)
-  while game.kitchen.now() < (seed & 31) { dabble(edit game, edit rng) }
-  id = rng.below(12)
-  mine = game.kitchen.steak_of(:player, id)
-  if mine is none and game.kitchen.statuses[id] != :open {
-    expect game.fit(id) fails :not_open(_)
-    return
-  }
-
-  ways = Patch.all.map(start => {
-    (
-      start,
-      Patch.all.filter(finish => {
-        if mine?.patch == start {
-          accepts(game, id, finish, none)
-        } else {
-          accepts(game, id, start, finish)
-        }
-      }),
-    )
-  })
-
-  expect game.fit(id) == story.ways_to_book(id, ways)
-}
-
-// The patches that a `book` with none is to try, in turn.
-fn patches_to_try(kitchen: Kitchen, id: OrderId) -> List<Patch> {
-  on = kitchen.steak_of(:player, id) else return Patch.all.filter(patch => kitchen.is_free(patch))
-  [on.patch] + Patch.all.filter(patch => patch != on.patch)
-}
-
-// Compares `book` with no patch against naming each patch in turn.
-fn check_book_anywhere(game: Game, id: OrderId) {
-  var chosen = copy game, named = copy game
-  for patch in patches_to_try(game.kitchen, id) {
-    events = named.book(id, patch, none) catch _ { continue }
-    expect chosen.book_anywhere(id) == events
-    expect chosen == named
-    return
-  }
-
-  if game.kitchen.statuses[id] != :open and game.kitchen.steak_of(:player, id) is none {
-    expect chosen.book_anywhere(id) fails Refusal.not_open(_)
-  } else if Patch.all.any(start => Patch.all.any(finish => accepts(game, id, start, finish))) {
-    expect chosen.book_anywhere(id) fails Objection.fits_only_with_a_move(_)
-  } else {
-    expect chosen.book_anywhere(id) fails Objection.no_fit_at_all(_)
-  }
-
-  expect chosen == game
-}
-
-test "book with no patch does just what naming the first that's accepted does" (seed: Int) {
-  var game = Game.new(Kitchen.new(deal(seed))), rng = random.new(seed)
-  while game.kitchen.now() < (seed & 63) and not game.kitchen.is_over() {
-    dabble(edit game, edit rng)
-  }
-
-  for id in order_ids { check_book_anywhere(game, id) }
-}
-
-test "and so it does for a steak that was claimed by hand, which often has to move" (
-  seed: Int,
-  patch: Patch,
-) {
-  for id in order_ids {
-    var game = Game.new(Kitchen.new(deal(seed)))
-    _ = game.play(:start(id, patch))
-    check_book_anywhere(game, id)
-  }
-}
-
-test "an open order doesn't fit when no patch is free" {
-  late = Order { ..medium, due: 100 }
-  claims: List<Action> = Patch.all.map(patch => :start(Int(patch), patch))
-  var game = Game.new(after(kitchen_with([late; 6]), claims + [:wait(6)]))
-  expect game.book_anywhere(5) fails Objection.no_fit_at_all(5)
-}
-
-// Reads the player's action off a line such as "[ 15] You move #2 to B.", with its second.
-fn own_deed_in(event: Str) -> (Int, Action)? {
-  words = event[6..].trim_suffix(".").words().list()
-  ["You", verb, ticket, ..] = words else return none
-  patch = if verb is "claim" | "move" { words[words.size - 1] } else { "" }
-  :act(action) = (command.parse("{verb} {ticket} {patch}") catch _ { return none }) else return none
-  (try event[1..4].trim().to_int(), action)
-}
-
-test "an evening of bookings goes just as it does when the same things are typed by hand" (
-  seed: Int,
-) {
-  var game = Game.new(Kitchen.new(deal(seed))), rng = random.new(seed)
-  var by_hand = copy game, told = List<Text>(), told_by_hand = List<Text>()
-  while not game.kitchen.is_over() {
-    id = rng.below(12)
-    patch = Patch.all[rng.below(5)]
-    events = match rng.below(14) {
-      0 => plain_wait(edit game)
-      1 => game.drop(id)
-      2 | 3 => go(edit game)
-      4..=7 => game.book(id, patch, none)
-      12 | 13 => game.book_anywhere(id)
-      else => game.book(id, patch, Patch.all[rng.below(5)])
-    } catch _ {
-      []
-    }
-
-    told.append(events.filter(line => not line.ends_with("no longer fits.")))
-    deeds = events.filter_map(event => own_deed_in(event))
-    while by_hand.kitchen.clock(:player) < game.kitchen.clock(:player) {
-      deed = deeds.first_where(((at, _)) => at == by_hand.kitchen.now())
-      told_by_hand.append(by_hand.play(deed?.1 else :wait(1)))
-    }
-
-    expect told == told_by_hand
-    expect game.kitchen == by_hand.kitchen and game.computer == by_hand.computer
   }
 }

@@ -1,13 +1,14 @@
 // Two Cooks and One Grill: reads the player's commands, a line at a time, and prints the game.
 import cli
 import io
+import ./booking_commands { book, book_anywhere, drop, fit }
 import ./bookings { Objection }
 import ./command { Command }
 import ./game { Game }
 import ./kitchen { Kitchen, Refusal }
 import ./orders
 import ./story
-import ./waiting
+import ./waiting { go, plain_wait }
 
 // A scheduling duel over twelve steaks. Type help in the game for the rules.
 data Options {
@@ -25,12 +26,12 @@ fn print_lines(lines: [Text]) {
 fn obey(edit game: Game, typed: Command) {
   match typed {
     :act(action) => print_lines(game.play(action))
-    :plain_wait => print_lines(waiting.plain_wait(edit game))
-    :book(id, patch, finish) => print_lines(game.book(id, patch, finish))
-    :book_anywhere(id) => print_lines(game.book_anywhere(id))
-    :fit(id) => return print_lines(game.fit(id))
-    :drop(id) => print_lines(game.drop(id))
-    :go => print_lines(waiting.go(edit game))
+    :plain_wait => print_lines(plain_wait(edit game))
+    :book(id, patch, finish) => print_lines(book(edit game, id, patch, finish))
+    :book_anywhere(id) => print_lines(book_anywhere(edit game, id))
+    :fit(id) => return print_lines(fit(game, id))
+    :drop(id) => print_lines(drop(edit game, id))
+    :go => print_lines(go(edit game))
     :look => {}
     :help => return Console.print(help)
     :quit => return

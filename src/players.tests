@@ -1,5 +1,6 @@
 // Players who act at random, for the tests that need a game in full swing.
 import random
+import ./booking_commands { book, book_anywhere, drop }
 import ./bookings { is_booked }
 import ./fixtures { meddle }
 import ./game { Game }
@@ -21,7 +22,7 @@ pub fn neglect(edit game: Game, edit rng: random.Rng) {
   _ = match (unbooked(game).first(), rng.below(8)) {
     (none, 1..=7) => game.play(:start(id, patch))
     (some(mine), 1) => game.play(:turn(mine))
-    (_, 2) => game.book_anywhere(id)
+    (_, 2) => book_anywhere(edit game, id)
     else => game.play(:wait(1 + rng.below(8)))
   } catch _ {
     return
@@ -36,8 +37,8 @@ pub fn dabble(edit game: Game, edit rng: random.Rng) {
   match rng.below(30) {
     0 => _ = game.play(meddle(game.kitchen, edit rng))
     1 | 2 => _ = game.play(:wait(1))
-    3 => _ = game.drop(id) catch _ { return }
-    4..=14 => _ = game.book(id, patch, none) catch _ { return }
-    else => _ = game.book(id, patch, finish) catch _ { return }
+    3 => _ = drop(edit game, id) catch _ { return }
+    4..=14 => _ = book(edit game, id, patch, none) catch _ { return }
+    else => _ = book(edit game, id, patch, finish) catch _ { return }
   }
 }

@@ -1,5 +1,6 @@
 import random
 import ./board
+import ./booking_commands { book, book_anywhere }
 import ./fixtures { after, kitchen_with, loses_by_waiting, meddle, medium }
 import ./kitchen { Kitchen, order_ids }
 import ./orders { Grade, Order, deal }
@@ -61,7 +62,7 @@ test "a plain wait ends when a steak that was never turned reaches its grade" {
 test "a plain wait ends for a booked steak's step, and not for its cue" {
   // Left to its cues, this steak would be turned at 12.
   var game = Game.new(kitchen_with([medium]))
-  _ = game.book(0, :b, none)
+  _ = book(edit game, 0, :b, none)
   _ = plain_wait(edit game)
   expect game.kitchen.now() == 10 and says_now(game, "turn")
 }
@@ -262,7 +263,7 @@ test "a go that has waited takes its step just when no unbooked steak would call
   while not game.kitchen.is_over() {
     if game.booked.is_empty() or rng.below(5) == 0 {
       neglect(edit game, edit rng)
-      _ = game.book_anywhere(rng.below(12)) catch _ { continue }
+      _ = book_anywhere(edit game, rng.below(12)) catch _ { continue }
     } else {
       check_go(edit game)
     }

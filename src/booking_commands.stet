@@ -1,0 +1,156 @@
+// Answers `book`, `fit` and `drop`.
+import ./bookings { Booking, Objection, bookings_in, can_work, is_booked, with_booking }
+import ./game { Game }
+import ./grill { Patch, is_in_letter_order }
+import ./kitchen { Kitchen, Refusal }
+import ./orders { OrderId }
+import ./story
+
+part proofs/booking_commands
+
+// Claims an order for the patch and books it. With no `finish`, it's to finish on that patch. It
+// may be a steak that the player already has, if there's no `finish` or it lies on the patch.
+pub fn book(edit game: Game, id: OrderId, patch: Patch, finish: Patch?) -> List<Text> {
+  spec before = old game.kitchen
+  spec is_mine = before.steak_of(:player, id) is some(on) and (finish is none or on.patch == patch)
+  spec asked = with_booking(bookings_in(old game.booked), Booking { id, finish: finish else patch })
+
+  // It's refused just when a claim would be, or when no timings work, and that costs nothing.
+  claim if is_mine {
+    succeeds == can_work(before, asked)
+  } else if after_claim(before, id, patch) returns claimed {
+    succeeds == can_work(claimed, asked)
+  } else {
+    fails Refusal
+  }
+
+  // The pairs of patches that it accepts are just those that `fit` lists.
+  claim if finish is some(named) { succeeds == has_way(old game, id, patch, named) }
+
+  claim if fails { game == old game }
+  claim if is_mine {
+    game.kitchen == before and game.computer == old game.computer
+  }
+
+  booking = Booking { id, finish: finish else patch }
+  wanted = with_booking(bookings_in(game.booked), booking)
+  if game.kitchen.steak_of(:player, id) is some(on) and (finish is none or on.patch == patch) {
+    if not game.book_all(wanted) { fail Objection.no_fit_that_way(id) }
+    return []
+  }
+
+  if not bookings.are_workable(after_claim(game.kitchen, id, patch), wanted) {
+    fail Objection.no_fit_that_way(id)
+  }
+
+  game.play(:start(id, patch), booking)
+}
+
+// Books an open order or one of the player's steaks, on a patch that's chosen for it.
+pub fn book_anywhere(edit game: Game, id: OrderId) -> List<Text> {
+  spec before = old game
+
+  // It's accepted just when some patch would be, and then does just what naming that patch does.
+  claim succeeds == any patch: Patch { would_book(before, id, patch) }
+  claim if succeeds {
+    any patch: Patch {
+      is_first_choice(before, id, patch)
+        and after_book(before, id, patch) returns named
+        and named == (game, result)
+    }
+  }
+
+  claim if fails { game == before }
+  claim (fails Refusal(_))
+    == (before.kitchen.statuses[id] != :open and before.kitchen.steak_of(:player, id) is none)
+
+  // The player is told that it doesn't fit only when no timings work, with any patches at all.
+  claim if fails Objection(_) {
+    if has_any_way(before, id) {
+      fails Objection.fits_only_with_a_move(_)
+    } else {
+      fails Objection.no_fit_at_all(_)
+    }
+  }
+
+  book(edit game, id, patch_for(game, id), none)
+}
+
+// The first patch that `book` would accept by itself. A steak stays where it starts if it can.
+fn patch_for(game: Game, id: OrderId) -> Patch {
+  claim succeeds == any patch: Patch { would_book(game, id, patch) }
+  claim if succeeds { is_first_choice(game, id, result) }
+  claim (fails Refusal(_))
+    == (game.kitchen.statuses[id] != :open and game.kitchen.steak_of(:player, id) is none)
+  claim if fails Objection(_) {
+    if has_any_way(game, id) {
+      fails Objection.fits_only_with_a_move(_)
+    } else {
+      fails Objection.no_fit_at_all(_)
+    }
+  }
+
+  ways = ways_to_book(game, id)
+  if ways.first_where(((start, finishes)) => finishes.has(start)) is some(way) { return way.0 }
+
+  // Any way that's left has a move, and an open order would need two patches named for that.
+  moving = ways.first_where(way => not way.1.is_empty()) else fail Objection.no_fit_at_all(id)
+  prove has_way(game, id, moving.0, moving.1[0])
+  if game.kitchen.statuses[id] == :open { fail Objection.fits_only_with_a_move(id) }
+  moving.1[0]
+}
+
+// Lists the ways in which `book` would accept the order.
+pub fn fit(game: Game, id: OrderId) -> List<Text> { story.ways_to_book(id, ways_to_book(game, id)) }
+
+// Each patch that the order could start on, from A to E, with those that it could then finish on.
+fn ways_to_book(game: Game, id: OrderId) -> List<(Patch, List<Patch>)> {
+  claim fails == (game.kitchen.statuses[id] != :open and game.kitchen.steak_of(:player, id) is none)
+  claim if succeeds {
+    every start: Patch {
+      every finish: Patch {
+        has_way(game, id, start, finish)
+          == any way in result { way.0 == start and way.1.has(finish) }
+      }
+    }
+  }
+
+  claim if succeeds {
+    is_in_letter_order(result.map(way => way.0))
+      and every way in result { is_in_letter_order(way.1) }
+  }
+
+  claim if game.kitchen.steak_of(:player, id) is some(on) {
+    succeeds and result.size == 1 and result[0].0 == on.patch
+  }
+
+  others = bookings_in(game.booked)
+  if game.kitchen.steak_of(:player, id) is some(on) {
+    return [(on.patch, bookings.finishes_for(game.kitchen, others, id))]
+  }
+
+  if game.kitchen.statuses[id] != :open { fail Refusal.not_open(id) }
+  var ways = List<(Patch, List<Patch>)>()
+  for start in Patch.all {
+    if not game.kitchen.is_free(start) { continue }
+    ways.push((start, bookings.finishes_for(after_claim(game.kitchen, id, start), others, id)))
+  }
+
+  ways
+}
+
+// The kitchen just after the player's claim, before the computer has replied.
+fn after_claim(take kitchen: Kitchen, id: OrderId, patch: Patch) -> Kitchen {
+  kitchen.act(:start(id, patch))
+  kitchen
+}
+
+// Ends a booking. Its steak then holds its patch, which other bookings may have counted on.
+pub fn drop(edit game: Game, id: OrderId) -> List<Text> {
+  claim game.kitchen == old game.kitchen and game.computer == old game.computer
+  claim if fails { game == old game }
+
+  if not is_booked(game.booked, id) { fail Objection.not_booked(id) }
+  wanted = bookings_in(game.booked).filter(booking => booking.id != id)
+  game.book_best_paid(wanted)
+}
