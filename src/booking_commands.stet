@@ -8,42 +8,43 @@ import ./story
 
 part proofs/booking_commands
 
-// Claims an order for the patch and books it. With no `finish`, it's to finish on that patch. It
-// may be a steak that the player already has, if there's no `finish` or it lies on the patch.
-pub fn book(edit game: Game, id: OrderId, patch: Patch, finish: Patch?) -> List<Text> {
+// Books the order to finish on a patch. If the player's steak lies on `start`, or no start is
+// named, that's all. Any other order is claimed for `start`, or if that isn't named, for `finish`.
+pub fn book(edit game: Game, id: OrderId, start: Patch?, finish: Patch) -> List<Text> {
   spec before = old game.kitchen
-  spec is_mine = before.steak_of(:player, id) is some(on) and (finish is none or on.patch == patch)
-  spec asked = with_booking(bookings_in(old game.booked), Booking { id, finish: finish else patch })
+  spec is_mine = before.steak_of(:player, id) is some(on) and (start is none or start == on.patch)
+  spec asked = with_booking(bookings_in(old game.booked), Booking { id, finish })
 
   // It's refused just when a claim would be, or when no timings work, and that costs nothing.
   claim if is_mine {
     succeeds == can_work(before, asked)
-  } else if after_claim(before, id, patch) returns claimed {
+  } else if after_claim(before, id, start else finish) returns claimed {
     succeeds == can_work(claimed, asked)
   } else {
     fails Refusal
   }
 
   // The pairs of patches that it accepts are just those that `fit` lists.
-  claim if finish is some(named) { succeeds == has_way(old game, id, patch, named) }
+  claim if start is some(named) { succeeds == has_way(old game, id, named, finish) }
 
   claim if fails { game == old game }
   claim if is_mine {
     game.kitchen == before and game.computer == old game.computer
   }
 
-  booking = Booking { id, finish: finish else patch }
+  booking = Booking { id, finish }
   wanted = with_booking(bookings_in(game.booked), booking)
-  if game.kitchen.steak_of(:player, id) is some(on) and (finish is none or on.patch == patch) {
+  if game.kitchen.steak_of(:player, id) is some(on) and (start is none or start == on.patch) {
     if not game.book_all(wanted) { fail Objection.no_fit_that_way(id) }
     return []
   }
 
-  if not bookings.are_workable(after_claim(game.kitchen, id, patch), wanted) {
+  claimed_for = start else finish
+  if not bookings.are_workable(after_claim(game.kitchen, id, claimed_for), wanted) {
     fail Objection.no_fit_that_way(id)
   }
 
-  game.play(:start(id, patch), booking)
+  game.play(:start(id, claimed_for), booking)
 }
 
 // Books an open order or one of the player's steaks, on a patch that's chosen for it.
@@ -73,11 +74,11 @@ pub fn book_anywhere(edit game: Game, id: OrderId) -> List<Text> {
     }
   }
 
-  book(edit game, id, patch_for(game, id), none)
+  book(edit game, id, none, first_finish(game, id))
 }
 
-// The first patch that `book` would accept by itself. A steak stays where it starts if it can.
-fn patch_for(game: Game, id: OrderId) -> Patch {
+// The first finish that `book` would accept with no start. A steak stays where it starts if it can.
+fn first_finish(game: Game, id: OrderId) -> Patch {
   claim succeeds == any patch: Patch { would_book(game, id, patch) }
   claim if succeeds { is_first_choice(game, id, result) }
   claim (fails Refusal(_))

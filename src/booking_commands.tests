@@ -6,8 +6,8 @@ import ./orders { Order, deal }
 import ./players { dabble }
 import ./waiting { go, plain_wait }
 
-fn accepts(take game: Game, id: OrderId, patch: Patch, finish: Patch?) -> Bool {
-  _ = book(edit game, id, patch, finish) catch _ { return false }
+fn accepts(take game: Game, id: OrderId, start: Patch?, finish: Patch) -> Bool {
+  _ = book(edit game, id, start, finish) catch _ { return false }
   true
 }
 
@@ -26,7 +26,7 @@ test "fit lists just what book would accept" (seed: Int) {
       start,
       Patch.all.filter(finish => {
         if mine?.patch == start {
-          accepts(game, id, finish, none)
+          accepts(game, id, none, finish)
         } else {
           accepts(game, id, start, finish)
         }
@@ -47,7 +47,7 @@ fn patches_to_try(kitchen: Kitchen, id: OrderId) -> List<Patch> {
 fn check_book_anywhere(game: Game, id: OrderId) {
   var chosen = copy game, named = copy game
   for patch in patches_to_try(game.kitchen, id) {
-    events = book(edit named, id, patch, none) catch _ { continue }
+    events = book(edit named, id, none, patch) catch _ { continue }
     expect book_anywhere(edit chosen, id) == events
     expect chosen == named
     return
@@ -112,7 +112,7 @@ test "an evening of bookings goes just as it does when the same things are typed
       0 => plain_wait(edit game)
       1 => drop(edit game, id)
       2 | 3 => go(edit game)
-      4..=7 => book(edit game, id, patch, none)
+      4..=7 => book(edit game, id, none, patch)
       12 | 13 => book_anywhere(edit game, id)
       else => book(edit game, id, patch, Patch.all[rng.below(5)])
     } catch _ {

@@ -6,7 +6,7 @@ import ./orders { OrderId, order_count }
 pub type Command =
   | act(Action)
   | plain_wait
-  | book(OrderId, Patch, Patch?)
+  | book(OrderId, start: Patch?, finish: Patch)
   | book_anywhere(OrderId)
   | fit(OrderId)
   | drop(OrderId)
@@ -47,9 +47,9 @@ pub fn parse(line: Str) -> Command {
     ("wait" | "w", [seconds]) => :act(:wait(parse_pause(seconds)))
     ("wait" | "w", _) => fail Mistake.bad_pause
     ("book" | "b", [id]) => :book_anywhere(parse_order(id))
-    ("book" | "b", [id, patch]) => :book(parse_order(id), parse_patch(patch), none)
-    ("book" | "b", [id, patch, finish]) =>
-      :book(parse_order(id), parse_patch(patch), parse_patch(finish))
+    ("book" | "b", [id, finish]) => :book(parse_order(id), none, parse_patch(finish))
+    ("book" | "b", [id, start, finish]) =>
+      :book(parse_order(id), parse_patch(start), parse_patch(finish))
     ("book" | "b", _) => fail Mistake.book_usage
     ("fit" | "f", [id]) => :fit(parse_order(id))
     ("fit" | "f", _) => fail Mistake.fit_usage

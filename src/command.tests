@@ -7,7 +7,7 @@ expect parse(each("turn 1", "t 1")) == :act(:turn(0))
 expect parse(each("rest 7", "r 7")) == :act(:rest(6))
 expect parse(each("wait 999", "w 999")) == :act(:wait(999))
 expect parse(each("wait", "w")) == :plain_wait
-expect parse(each("book 3 a", "B #3 A")) == :book(2, :a, none)
+expect parse(each("book 3 a", "B #3 A")) == :book(2, none, :a)
 expect parse(each("book 3 a d", "b 3 a d")) == :book(2, :a, :d)
 expect parse(each("book 3", "b 3", "B #3")) == :book_anywhere(2)
 expect parse(each("fit 3", "f 3")) == :fit(2)

@@ -27,7 +27,7 @@ fn obey(edit game: Game, typed: Command) {
   match typed {
     :act(action) => print_lines(game.play(action))
     :plain_wait => print_lines(plain_wait(edit game))
-    :book(id, patch, finish) => print_lines(book(edit game, id, patch, finish))
+    :book(id, start, finish) => print_lines(book(edit game, id, start, finish))
     :book_anywhere(id) => print_lines(book_anywhere(edit game, id))
     :fit(id) => return print_lines(fit(game, id))
     :drop(id) => print_lines(drop(edit game, id))

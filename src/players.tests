@@ -38,7 +38,7 @@ pub fn dabble(edit game: Game, edit rng: random.Rng) {
     0 => _ = game.play(meddle(game.kitchen, edit rng))
     1 | 2 => _ = game.play(:wait(1))
     3 => _ = drop(edit game, id) catch _ { return }
-    4..=14 => _ = book(edit game, id, patch, none) catch _ { return }
+    4..=14 => _ = book(edit game, id, none, patch) catch _ { return }
     else => _ = book(edit game, id, patch, finish) catch _ { return }
   }
 }

@@ -62,7 +62,7 @@ test "a plain wait ends when a steak that was never turned reaches its grade" {
 test "a plain wait ends for a booked steak's step, and not for its cue" {
   // Left to its cues, this steak would be turned at 12.
   var game = Game.new(kitchen_with([medium]))
-  _ = book(edit game, 0, :b, none)
+  _ = book(edit game, 0, none, :b)
   _ = plain_wait(edit game)
   expect game.kitchen.now() == 10 and says_now(game, "turn")
 }

@@ -3,7 +3,7 @@ part of booking_commands
 
 // The game and the events once the player has named the patch.
 fn after_book(take game: Game, id: OrderId, patch: Patch) -> (Game, List<Text>) {
-  events = book(edit game, id, patch, none)
+  events = book(edit game, id, none, patch)
   (game, events)
 }
 
