@@ -1,7 +1,10 @@
 // Answers `book`, `fit` and `drop`.
-import ./bookings { Booking, Objection, bookings_in, can_work, is_booked, with_booking }
+import ./bookings {
+  Booking, Objection, Way, are_in_letter_order, bookings_in, can_work, is_booked, ways_from,
+  with_booking,
+}
 import ./game { Game }
-import ./grill { Patch, is_in_letter_order }
+import ./grill { Patch }
 import ./kitchen { Kitchen, Refusal }
 import ./orders { OrderId }
 import ./story
@@ -92,49 +95,49 @@ fn first_finish(game: Game, id: OrderId) -> Patch {
   }
 
   ways = ways_to_book(game, id)
-  if ways.first_where(((start, finishes)) => finishes.has(start)) is some(way) { return way.0 }
+  if ways.first_where(way => way.start == way.finish) is some(staying) { return staying.finish }
 
   // Any way that's left has a move, and an open order would need two patches named for that.
-  moving = ways.first_where(way => not way.1.is_empty()) else fail Objection.no_fit_at_all(id)
-  prove has_way(game, id, moving.0, moving.1[0])
+  moving = ways.first() else fail Objection.no_fit_at_all(id)
+  prove has_way(game, id, moving.start, moving.finish)
   if game.kitchen.statuses[id] == :open { fail Objection.fits_only_with_a_move(id) }
-  moving.1[0]
+  moving.finish
 }
 
 // Lists the ways in which `book` would accept the order.
-pub fn fit(game: Game, id: OrderId) -> List<Text> { story.ways_to_book(id, ways_to_book(game, id)) }
+pub fn fit(game: Game, id: OrderId) -> List<Text> { story.list_ways(id, ways_to_book(game, id)) }
 
-// Each patch that the order could start on, from A to E, with those that it could then finish on.
-fn ways_to_book(game: Game, id: OrderId) -> List<(Patch, List<Patch>)> {
+// Every way to book the order, by its start from A to E, and then likewise by its finish.
+fn ways_to_book(game: Game, id: OrderId) -> List<Way> {
   claim fails == (game.kitchen.statuses[id] != :open and game.kitchen.steak_of(:player, id) is none)
   claim if succeeds {
     every start: Patch {
       every finish: Patch {
-        has_way(game, id, start, finish)
-          == any way in result { way.0 == start and way.1.has(finish) }
+        has_way(game, id, start, finish) == result.has(Way { start, finish })
       }
     }
   }
 
-  claim if succeeds {
-    is_in_letter_order(result.map(way => way.0))
-      and every way in result { is_in_letter_order(way.1) }
-  }
-
+  claim if succeeds { are_in_letter_order(result) }
   claim if game.kitchen.steak_of(:player, id) is some(on) {
-    succeeds and result.size == 1 and result[0].0 == on.patch
+    succeeds and every way in result { way.start == on.patch }
   }
 
   others = bookings_in(game.booked)
   if game.kitchen.steak_of(:player, id) is some(on) {
-    return [(on.patch, bookings.finishes_for(game.kitchen, others, id))]
+    return ways_from(game.kitchen, others, id, on.patch)
   }
 
   if game.kitchen.statuses[id] != :open { fail Refusal.not_open(id) }
-  var ways = List<(Patch, List<Patch>)>()
-  for start in Patch.all {
+  var ways = List<Way>()
+  for done, start in Patch.all {
+    invariant are_in_letter_order(ways)
+    invariant every way: Way {
+      ways.has(way) == (Int(way.start) < done and has_way(game, id, way.start, way.finish))
+    }
+
     if not game.kitchen.is_free(start) { continue }
-    ways.push((start, bookings.finishes_for(after_claim(game.kitchen, id, start), others, id)))
+    ways.append(ways_from(after_claim(game.kitchen, id, start), others, id, start))
   }
 
   ways

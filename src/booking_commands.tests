@@ -21,20 +21,15 @@ test "fit lists just what book would accept" (seed: Int) {
     return
   }
 
-  ways = Patch.all.map(start => {
-    (
-      start,
-      Patch.all.filter(finish => {
-        if mine?.patch == start {
-          accepts(game, id, none, finish)
-        } else {
-          accepts(game, id, start, finish)
-        }
-      }),
-    )
-  })
+  pairs = Patch.all.flat_map(start => Patch.all.map(finish => Way { start, finish }))
+  ways = pairs.filter(way => accepts(game, id, way.start, way.finish))
+  expect fit(game, id) == story.list_ways(id, ways)
 
-  expect fit(game, id) == story.ways_to_book(id, ways)
+  // The player's own steak needs no start to be named.
+  if mine is not none {
+    expect Patch.all.filter(finish => accepts(game, id, none, finish))
+      == ways.map(way => way.finish)
+  }
 }
 
 // The patches that a `book` with none is to try, in turn.

@@ -1,5 +1,5 @@
 // The player's bookings, and the timings that are chosen for them.
-import ./grill { Patch, is_in_letter_order }
+import ./grill { Patch }
 import ./kitchen { Action, Kitchen, order_ids }
 import ./clashes
 import ./orders { OrderId, last_second, order_count }
@@ -99,16 +99,35 @@ pub fn are_workable(kitchen: Kitchen, bookings: [Booking]) -> Bool {
   find(choices_for(kitchen, bookings)) is not none
 }
 
-// The patches on which the player's steak could be booked to finish.
-pub fn finishes_for(kitchen: Kitchen, bookings: [Booking], id: OrderId) -> List<Patch> {
+// The patch that a steak starts on, and the one that it's to finish on.
+pub data Way { start: Patch, finish: Patch }
+
+pub spec fn are_in_letter_order(ways: [Way]) -> Bool {
+  every a in 0..ways.size {
+    every b in a + 1..ways.size {
+      Int(ways[a].start) < Int(ways[b].start)
+        or (ways[a].start == ways[b].start and Int(ways[a].finish) < Int(ways[b].finish))
+    }
+  }
+}
+
+// The ways in which the player's steak, which lies on `start`, could be booked with the others.
+pub fn ways_from(kitchen: Kitchen, bookings: [Booking], id: OrderId, start: Patch) -> List<Way> {
   proved require is_in_number_order(bookings)
 
-  claim is_in_letter_order(result)
-  claim every finish: Patch {
-    result.has(finish) == can_work(kitchen, with_booking(bookings, Booking { id, finish }))
+  claim are_in_letter_order(result)
+  claim every way: Way {
+    result.has(way)
+      == (way.start == start
+        and can_work(kitchen, with_booking(bookings, Booking { id, finish: way.finish })))
   }
 
-  Patch.all.filter(finish => are_workable(kitchen, with_booking(bookings, Booking { id, finish })))
+  finishes = Patch.all.filter(finish => are_workable(kitchen, with_booking(bookings, Booking {
+    id,
+    finish,
+  })))
+
+  finishes.map(finish => Way { start, finish })
 }
 
 // Of the timings that work, those that are soonest for the lowest-numbered steak, and so on.

@@ -15,12 +15,6 @@ pub table Patch | heat: Heat | letter: Str {
   e             | :cool      | "E"
 }
 
-pub spec fn is_in_letter_order(patches: [Patch]) -> Bool {
-  every a in 0..patches.size {
-    every b in a + 1..patches.size { Int(patches[a]) < Int(patches[b]) }
-  }
-}
-
 // The seconds that one side of a steak has spent at each heat.
 pub data Side { hot: Size = 0, warm: Size = 0, cool: Size = 0 }
 

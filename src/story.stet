@@ -1,6 +1,6 @@
 // Says in words what has happened in the kitchen.
 import ./board { dollars, name_of, ticket }
-import ./bookings { Objection }
+import ./bookings { Objection, Way }
 import ./grill { Patch, Steak }
 import ./heat_needs
 import ./kitchen { Action, Cook, Kitchen, Refusal, order_ids }
@@ -84,14 +84,13 @@ fn review(order: Order, steak: Steak) -> Text {
   "{flaws.join(", ")}. Tip: {tip} of {dollars(order.tip)}."
 }
 
-// Takes each patch that the order could start on, with those that it could then finish on.
-pub fn ways_to_book(id: OrderId, ways: [(Patch, List<Patch>)]) -> List<Text> {
-  lines = ways.filter(way => not way.1.is_empty()).map(((start, finishes)) => {
-    letters = finishes.map(patch => patch.letter).join("/")
-    "{ticket(id)}: start on {start.letter}, finish on {letters}"
+// Gives a line for each patch that one of the ways starts on.
+pub fn list_ways(id: OrderId, ways: [Way]) -> List<Text> {
+  if ways.is_empty() { return [explain_objection(:no_fit_at_all(id))] }
+  Patch.all.filter(start => ways.any(way => way.start == start)).map(start => {
+    finishes = ways.filter(way => way.start == start).map(way => way.finish.letter)
+    "{ticket(id)}: start on {start.letter}, finish on {finishes.join("/")}"
   })
-
-  if lines.is_empty() { [explain_objection(:no_fit_at_all(id))] } else { lines }
 }
 
 pub fn explain(refusal: Refusal) -> Text {
