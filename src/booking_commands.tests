@@ -1,5 +1,5 @@
 import random
-import ./command
+import ./deeds { deed_in }
 import ./fixtures { after, kitchen_with, medium }
 import ./kitchen { Action, order_ids }
 import ./orders { Order, deal }
@@ -86,15 +86,6 @@ test "an open order doesn't fit when no patch is free" {
   expect book_anywhere(edit game, 5) fails Objection.no_fit_at_all(5)
 }
 
-// Reads the player's action off a line such as "[ 15] You move #2 to B.", with its second.
-fn own_deed_in(event: Str) -> (Int, Action)? {
-  words = event[6..].trim_suffix(".").words().list()
-  ["You", verb, ticket, ..] = words else return none
-  patch = if verb is "claim" | "move" { words[words.size - 1] } else { "" }
-  :act(action) = (command.parse("{verb} {ticket} {patch}") catch _ { return none }) else return none
-  (try event[1..4].trim().to_int(), action)
-}
-
 test "an evening of bookings goes just as it does when the same things are typed by hand" (
   seed: Int,
 ) {
@@ -115,10 +106,10 @@ test "an evening of bookings goes just as it does when the same things are typed
     }
 
     told.append(events.filter(line => not line.ends_with("no longer fits.")))
-    deeds = events.filter_map(event => own_deed_in(event))
+    deeds = events.filter_map(event => deed_in(event, "You"))
     while by_hand.kitchen.clock(:player) < game.kitchen.clock(:player) {
-      deed = deeds.first_where(((at, _)) => at == by_hand.kitchen.now())
-      told_by_hand.append(by_hand.play(deed?.1 else :wait(1)))
+      deed = deeds.first_where(step => step.at == by_hand.kitchen.now())
+      told_by_hand.append(by_hand.play(deed?.action else :wait(1)))
     }
 
     expect told == told_by_hand

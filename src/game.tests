@@ -1,8 +1,11 @@
+// Whole games, and what the board shows of Remy in them.
 import random
+import ./deeds { deed_in, plans_on }
 import ./fixtures { kitchen_with, meddle, medium }
 import ./grill { Patch }
 import ./kitchen { order_ids }
 import ./orders { Order, deal }
+import ./schedule { Step }
 
 test "against a random player, the game reaches its end and every board fits the screen" (
   seed: Int,
@@ -17,38 +20,12 @@ test "against a random player, the game reaches its end and every board fits the
   expect game.view().has("== The kitchen is closed ==")
 }
 
-// Something that Remy does or will do, such as (10, "turn", "#2", "") or (15, "move", "#2", "B").
-type Deed = (Int, Text, Text, Text)
-
-// Reads Remy's plans off the board, in the order of time.
-fn plans_on(lines: [Text]) -> List<Deed> {
-  var deeds = List<Deed>()
-  for row, line in lines {
-    plans = line.trim().strip_prefix("Remy will ") else continue
-    ticket = lines[row - 1].words().first_where(word => word.starts_with("#")) else panic("a steak")
-    for plan in plans.split_text(", ") {
-      words = plan.words().list()
-      at = words.last()?.to_int() else panic("a plan ends with its second")
-      deeds.push((at, words[0], ticket, if words[0] == "move" { words[2] } else { "" }))
-    }
-  }
-
-  deeds.sorted()
-}
-
-// Reads a line such as "[ 15] Remy moves #2 to B."
-fn deed_in(event: Str) -> Deed? {
-  ["Remy", verb, ticket, ..] = event[6..].trim_suffix(".").words().list() else return none
-  patch = if verb == "moves" { event[event.size - 2..event.size - 1] } else { "" }
-  (try event[1..4].trim().to_int(), verb.trim_suffix("s"), ticket, patch)
-}
-
 test "from one claim to the next, Remy does just what the board said that it would" {
-  var game = Game.new(Kitchen.new(deal(each(0..12)))), shown = List<Deed>()
+  var game = Game.new(Kitchen.new(deal(each(0..12)))), shown = List<Step>()
   while not game.kitchen.is_over() {
-    for deed in game.play(:wait(1)).filter_map(event => deed_in(event)) {
-      if deed.1 == "claim" {
-        expect shown.all(plan => plan.0 >= deed.0)
+    for deed in game.play(:wait(1)).filter_map(event => deed_in(event, "Remy")) {
+      if deed.action is :start(_, _) {
+        expect shown.all(plan => plan.at >= deed.at)
         shown = plans_on(game.view())
       } else {
         expect shown.first() == deed
@@ -67,12 +44,12 @@ test "the board shows Remy's new schedule once the player has taken a patch that
   smoked = Order { ..medium, wish: :smoked, due: 35, tip: 30 }
   var game = Game.new(kitchen_with([smoked, medium]))
   _ = game.play(:wait(1))
-  expect plans_on(game.view()).has((12, "move", "#1", "D"))
+  expect plans_on(game.view()).has(Step { at: 12, action: :move(0, :d) })
 
   _ = game.play(:start(1, :d))
   shown = plans_on(game.view())
-  expect shown.has((12, "move", "#1", "E"))
-  expect game.play(:wait(999)).filter_map(event => deed_in(event)) == shown
+  expect shown.has(Step { at: 12, action: :move(0, :e) })
+  expect game.play(:wait(999)).filter_map(event => deed_in(event, "Remy")) == shown
   expect game.kitchen.tips(:computer) == 30
 }
 
@@ -104,9 +81,9 @@ test "the board shows Remy's move unless the player's steak would still be there
     lines = game.view()
     var warnings = List<Text>()
     for step in game.computer.schedule {
-      :move(id, patch) = step.action else continue
+      :move(_, patch) = step.action else continue
       is_blocked = would_hold(game.kitchen, patch, step.at)
-      expect plans_on(lines).has((step.at, "move", board.ticket(id), patch.letter)) != is_blocked
+      expect plans_on(lines).has(step) != is_blocked
       if is_blocked {
         warnings.push("You're blocking Remy's move to {patch.letter} at {step.at}")
       }
