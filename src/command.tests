@@ -1,4 +1,4 @@
-test "each command, long and short" {
+test "claim and move are read in their long and short forms" {
   expect parse(each("claim 3 b", "c 3 B", "  CLAIM\t#3  b ")) == :act(:start(2, :b))
   expect parse(each("move 12 e", "m 12 e")) == :act(:move(11, :e))
 }

@@ -23,27 +23,27 @@ fn left_alone(take kitchen: Kitchen, take computer: Computer) -> Kitchen {
   kitchen
 }
 
-test "it takes the richer of two like orders" {
+test "the computer takes the richer of two like orders" {
   kitchen = after(kitchen_with([medium, Order { ..medium, tip: 20 }]), [:wait(1)])
   var computer = Computer.new()
   expect computer.choose(kitchen) == :start(1, :a)
 }
 
-test "it takes a slightly poorer order over one that counts on a move" {
+test "the computer takes a slightly poorer order over one that counts on a move" {
   smoked = Order { ..medium, wish: :smoked, due: 35, tip: 18 }
   kitchen = after(kitchen_with([smoked, medium]), [:wait(1)])
   var computer = Computer.new()
   expect computer.choose(kitchen) == :start(1, :a)
 }
 
-test "it passes over a rich order that it can't finish on the patches that are left" {
+test "the computer passes over a rich order that it can't finish on the patches that are left" {
   rich = each(Order { ..medium, wish: :seared, tip: 99 }, Order { ..medium, due: 24, tip: 99 })
   kitchen = after(kitchen_with([rich, medium, medium]), [:start(2, :a)])
   var computer = Computer.new()
   expect computer.choose(kitchen) == :start(1, :b)
 }
 
-test "it leaves an order that would spoil the steak that it has" {
+test "the computer leaves an order that would spoil the steak that it has" {
   // A rare steak on the hot patch has to be turned at once, and rested four seconds later.
   rare = Order { grade: :rare, due: 10, tip: 30 }
   var kitchen = after(kitchen_with([rare, medium]), [:wait(999)]), computer = Computer.new()
@@ -53,7 +53,7 @@ test "it leaves an order that would spoil the steak that it has" {
 
 const seared = Order { ..medium, wish: :seared }
 
-test "it lays a new steak on the patch that the player needs" {
+test "the computer lays a new steak on the patch that the player needs" {
   // The hot patch is the best one anyway, so this is about the last cool one.
   smoked = Order { ..medium, wish: :smoked }
   rare = Order { ..medium, grade: :rare }
@@ -63,7 +63,7 @@ test "it lays a new steak on the patch that the player needs" {
   expect computer.choose(after(kitchen_with([medium, rare, medium]), opening)) == :start(1, :a)
 }
 
-test "it moves a steak onto the patch that the player needs, and still earns its tip" {
+test "the computer moves a steak onto the patch that the player needs, and still earns its tip" {
   opening = [Action.start(0, :b), :start(1, :c), :wait(1)]
   var computer = Computer.new()
   expect computer.choose(after(kitchen_with([medium, medium]), opening)) == :wait(1)
@@ -73,21 +73,21 @@ test "it moves a steak onto the patch that the player needs, and still earns its
   expect left_alone(kitchen, computer).tips(:computer) == 16
 }
 
-test "it doesn't hog a patch while another of the same heat is free" {
+test "the computer doesn't hog a patch while another of the same heat is free" {
   smoked = Order { ..medium, wish: :smoked }
   opening = [Action.start(0, :b), :start(1, :c), :wait(1)]
   var computer = Computer.new()
   expect computer.choose(after(kitchen_with([smoked, medium]), opening)) == :wait(1)
 }
 
-test "it doesn't hog a patch by leaving another of the same heat" {
+test "the computer doesn't hog a patch by leaving another of the same heat" {
   smoked = Order { ..medium, wish: :smoked }
   opening = [Action.start(0, :b), :start(1, :d), :wait(1)]
   var computer = Computer.new()
   expect computer.choose(after(kitchen_with([smoked, medium]), opening)) == :wait(1)
 }
 
-test "it doesn't hog a patch for a wish that can no longer be met" {
+test "the computer doesn't hog a patch for a wish that can no longer be met" {
   // The player's steak is due in five seconds, and searing takes six.
   doomed = Order { ..seared, grade: :rare, due: 11 }
   opening = [Action.start(0, :b), :start(1, :c), :wait(1)]
@@ -95,7 +95,7 @@ test "it doesn't hog a patch for a wish that can no longer be met" {
   expect computer.choose(after(kitchen_with([doomed, medium]), opening)) == :wait(1)
 }
 
-test "it doesn't leave one patch that the player needs to hog another" {
+test "the computer doesn't leave one patch that the player needs to hog another" {
   // The player needs the hot patch, which is free, and the cool one that the computer is on.
   smoked = Order { ..medium, wish: :smoked }
   opening = [Action.start(0, :d), :start(2, :e), :start(1, :b), :wait(1), :wait(1)]
@@ -104,19 +104,19 @@ test "it doesn't leave one patch that the player needs to hog another" {
   expect computer.choose(after(kitchen_with([seared, medium, medium]), opening)) == :move(2, :a)
 }
 
-test "it stays on a patch that the player needs for as long as its steak can stand" {
+test "the computer stays on a patch that the player needs for as long as its steak can stand" {
   (order, doneness) = each((medium, 51), (seared, 57))
   end = left_alone(after(kitchen_with([order, medium]), [:start(0, :b)]), Computer.new())
   expect end.statuses[1] is :served(:computer, steak) and steak.doneness() == doneness
   expect end.tips(:computer) == 16
 }
 
-test "when the player takes a patch that it counted on, it saves what it can" {
+test "the computer saves what it can when the player takes a patch that it counted on" {
   var kitchen = after(kitchen_with([medium, seared]), [:wait(1), :start(1, :b), :start(0, :a)])
   expect left_alone(kitchen, Computer.new()).earned(:computer, 1) == 8
 }
 
-test "it serves a steak with two or three flaws, and only gives up on one that would be fined" {
+test "the computer serves a steak with up to three flaws, and gives up on one that would be fined" {
   // The player keeps the hot patch, and the computer's steak cooks unturned until it's next free.
   (busy_until, earned) = each((15, 8), (25, 4), (30, 2), (35, -5))
   opening = [Action.start(0, :a), :start(1, :b), :wait(999), :wait(busy_until - 6)]
@@ -124,7 +124,7 @@ test "it serves a steak with two or three flaws, and only gives up on one that w
   expect left_alone(kitchen, Computer.new()).earned(:computer, 1) == earned
 }
 
-test "whatever the player has done, an order that it claims earns its full tip if left alone" (
+test "whatever came before, an order that the computer claims earns its full tip if left alone" (
   seed: Int,
   claims_before: u8,
 ) {
@@ -152,7 +152,9 @@ test "whatever the player has done, an order that it claims earns its full tip i
   }
 }
 
-test "the player can only spoil its schedule by taking a patch that it counts on" (seed: Int) {
+test "the player can only spoil the computer's schedule by taking a patch that it counts on" (
+  seed: Int,
+) {
   var kitchen = Kitchen.new(deal(seed)), computer = Computer.new(), rng = random.new(seed)
   while not kitchen.is_over() {
     action = meddle(kitchen, edit rng)
@@ -165,7 +167,9 @@ test "the player can only spoil its schedule by taking a patch that it counts on
   }
 }
 
-test "with the grill to itself, it serves at least five orders and spoils none" (seed: Int) {
+test "with the grill to itself, the computer serves at least five orders and spoils none" (
+  seed: Int,
+) {
   end = left_alone(Kitchen.new(deal(seed)), Computer.new())
   own = order_ids.filter(id => end.statuses[id].cook() == :computer)
   expect own.size >= 5 and own.all(id => end.earned(:computer, id) == end.orders[id].tip)

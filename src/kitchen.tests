@@ -44,7 +44,7 @@ test "an order that could never be cooked in time is never open" {
   expect kitchen.statuses[..2] == [:unclaimed, :open]
 }
 
-test "what's refused" {
+test "the kitchen refuses a taken order, a taken patch and a steak that isn't the cook's" {
   kitchen = after(fresh(), [:start(0, :a), :start(1, :b)])
   expect kitchen.refusal(:start(1, :c)) == :not_open(1)
   expect kitchen.refusal(:start(2, :b)) == :patch_taken(:b)

@@ -166,7 +166,7 @@ test "two random cooks get the steaks, tips, fines and winner that the model doe
   _ = play_both(seed)
 }
 
-test "those games reach every kind of tip, fine and ending" {
+test "the model's random games reach every kind of tip, fine and ending" {
   games = List.filled_by(60, seed => play_both(seed))
   tickets = games.flat_map(game => copy game.tickets)
   served = tickets.filter(ticket => ticket.stage == :served)

@@ -31,7 +31,7 @@ test "one steak follows another onto the hot patch" {
   expect steps.any(step => step.action == :move(0, :a)) and finishes(kitchen, :player, steps)
 }
 
-test "when the rival has the patch, it settles for half the tip if it may" {
+test "when the rival has the patch, the planner settles for half the tip if it may" {
   seared = Order { ..medium, wish: :seared }
   kitchen = after(kitchen_with([seared, medium]), [:start(0, :b), :start(1, :a)])
   expect plan(kitchen, :player, 0).is_empty()
@@ -43,7 +43,7 @@ test "every order that's dealt can earn its full tip" (seed: Int, id: OrderId) {
   expect finishes(kitchen, :player, plan(kitchen, :player, 0))
 }
 
-test "so can any order that's due as soon as a deal allows, from the right patch" {
+test "any order that's due as soon as a deal allows can earn its full tip, from the right patch" {
   order = Order { grade: each(Grade.all), wish: each(none, :seared, :smoked), due: 42, tip: 8 }
   kitchens = Patch.all.map(patch => after(kitchen_with([order]), [:start(0, patch)]))
   expect kitchens.any(kitchen => finishes(kitchen, :player, plan(kitchen, :player, 0)))

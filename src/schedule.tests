@@ -15,12 +15,12 @@ test "a schedule that earns the full tip finishes" {
   expect finishes(fresh(), :computer, on_hot(9, each(17..=19)))
 }
 
-test "one that's underdone, overdone, lopsided or late doesn't" {
+test "a schedule doesn't finish if its steak is underdone, overdone, lopsided or late" {
   expect not finishes(fresh(), :computer, on_hot(9, each(16, 20, 61, 5000)))
   expect not finishes(fresh(), :computer, on_hot(6, 18))
 }
 
-test "nor does one that leaves a steak on the grill" {
+test "a schedule doesn't finish if it leaves a steak on the grill" {
   expect not finishes(fresh(), :computer, on_hot(9, 18)[..each(1, 2)])
 
   var two = on_hot(9, 18)

@@ -11,7 +11,7 @@ fn told(order: Order, actions: [Action]) -> List<Text> {
   lines
 }
 
-test "a perfect steak, and a diner who leaves" {
+test "the events tell of a perfect steak, and of a diner who leaves" {
   expect told(medium, [
     :start(0, :b),
     :wait(99),
@@ -29,7 +29,7 @@ test "a perfect steak, and a diner who leaves" {
     ]
 }
 
-test "each flaw is named" {
+test "each flaw of a served steak is named" {
   smoked = Order { ..medium, wish: :smoked }
   expect told(smoked, [:wait(99), :start(0, :b), :move(0, :a), :wait(7), :rest(0)]) == [
     "[  0] Remy claims #1 and lays it on B.",
@@ -54,14 +54,14 @@ test "the player is told when the computer takes a patch that they need" {
   expect told(seared, [:start(0, :b), :start(1, :c)]).size == 2
 }
 
-test "but not while another patch of that heat is free, or when they take it themselves" {
+test "a patch isn't said to be hogged while another of its heat is free, or if the player takes it" {
   smoked = Order { ..medium, wish: :smoked }
   expect told(smoked, [:start(0, :b), :start(1, :d)]).size == 2
   seared = Order { ..medium, wish: :seared }
   expect told(seared, [:start(0, :b), :wait(99), :move(0, :a)]).size == 2
 }
 
-test "nor when the computer's move frees another patch of that heat" {
+test "a patch isn't said to be hogged when the computer's move frees another patch of that heat" {
   smoked = Order { ..medium, wish: :smoked }
   expect told(smoked, [:start(0, :b), :start(1, :d), :wait(1), :move(1, :e)]).last()
     == "[  6] Remy moves #2 to E."
@@ -74,7 +74,7 @@ test "diners who leave during one wait are told in the order of time" {
   ]
 }
 
-test "a loss, a win and a draw" {
+test "the ending tells of a loss, a win and a draw" {
   fresh = kitchen_with([medium])
   expect ending(after(fresh, [:start(0, :a), :wait(99), :wait(99)]))[2..]
     == ["You   -$5  (#1 -$5)", "Remy   $0", "Remy wins. You do the dishes."]

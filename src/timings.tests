@@ -38,7 +38,7 @@ test "a steak that's already been turned needs no other turn" {
   expect timings_for(kitchen, 0, :b, 0)[0].steps() == [Step { at: 25, action: :rest(0) }]
 }
 
-test "there are none for a steak that isn't the player's, or can't have its wish" {
+test "there are no timings for a steak that isn't the player's, or can't have its wish" {
   expect timings_for(kitchen_with([medium]), 0, :a, 0).is_empty()
   expect timings_for(after(kitchen_with([medium]), [:wait(1), :start(0, :a)]), 0, :a, 0).is_empty()
   expect timings_for(claimed(Order { ..medium, wish: :seared }, :b), 0, :d, 0).is_empty()
