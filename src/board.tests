@@ -1,5 +1,6 @@
 import random
-import ./fixtures { after, best_by_hand, kitchen_with, medium }
+import ./calls { calls_within }
+import ./fixtures { after, best_by_hand, kitchen_with, medium, part_cooked }
 import ./grill { Side }
 import ./orders { Grade, deal }
 
@@ -80,6 +81,15 @@ test "the > line says when to act, and what's left of the wish" {
     == "> turn NOW, or by 14; needs 4s more on hot"
   expect cue_line(medium, on, 55) == "> too slow here: turn NOW"
   expect cue_line(medium, on, 59) == "> too slow on this patch"
+}
+
+test "a steak calls for its cook just when it's due or its line says NOW" (seed: Int) {
+  var rng = random.new(seed)
+  for _ in 0..200 {
+    (order, on, now) = part_cooked(edit rng)
+    expect calls_within(order, on, now, 1)
+      == (now == order.due or cue_line(order, on, now).contains("NOW"))
+  }
 }
 
 // A plain model of the line for a slow steak, in second 100 and with `left` seconds to go.
