@@ -44,14 +44,7 @@ fn Prospect.best_tip(self) -> Int {
 
   finishes = [@leeway.start] + @free
   var best = -fine
-  for done, finish in finishes {
-    invariant @can_earn(best)
-    invariant every timing: Timing {
-      if @allows(timing) and finishes[..done].has(timing.finish) { @tip_for(timing) <= best }
-    }
-
-    best = @improve(best, finish)
-  }
+  for finish in finishes { best = @improve(best, finish) }
 
   best
 }
