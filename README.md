@@ -77,9 +77,9 @@ A booking is accepted only if a schedule works for it and all your others, so th
 
 - **The rules hold.** The cook who's earlier on the clock acts next, and an action does just what it says or is refused at no cost. A steak's doneness depends only on its seconds at each heat. A patch holds one steak, no cook can touch the other's, and tips, fines and the winner are as described above.
 - **Remy plays fair.** It never tries an action that would be refused. It plays a schedule out before each claim, and that check is proved right, so the steaks that it then holds earn their full tips if you only wait.
-- **Bookings are exact.** The schedule that the game holds for you always works. `book` accepts, and `fit` finds, just the patches for which one does, within the limits above. A booked steak earns its full tip if you take each step when it's due, wait a second at a time in between, and Remy takes no patch that your schedule moves to.
+- **Bookings are exact.** The schedule that the game holds for you always works. Of the patches that you could start on, `book` accepts and `fit` finds just those for which one does, within the limits above. A booked steak earns its full tip if you take each step when it's due, wait a second at a time in between, and Remy takes no patch that your schedule moves to.
 - **Waiting is safe.** After its first second, a plain `wait` never passes what the game works out to be an unbooked steak's last chance at its best tip. A `go` that has waited takes no step during which an unbooked steak is due or has a cue for that second.
-- **The game ends, and doesn't crash,** whatever the seed and whatever you type. That leaves out running out of memory, and a failure of the terminal.
+- **The game ends, and doesn't crash.** Each of your turns is later than the last, and it's over once both clocks pass the last deadline. No seed and nothing that you type can crash it, which leaves out running out of memory, and a failure of the terminal.
 
 ## What's only tested
 
