@@ -27,6 +27,7 @@ fn prospect(kitchen: Kitchen, id: OrderId, on: Grilling, delay: u8) -> Prospect 
 // `free` patches.
 type Prospect { order: Order, steak: Steak, now: Int, leeway: Leeway, free: List<Patch> }
   claim @steak.age() <= @now <= @leeway.ready and @leeway.due == @order.due
+  claim not @free.has(@leeway.start)
 
 spec fn Prospect.allows(self, timing: Timing) -> Bool {
   @leeway.allows(timing) and (timing.finish == timing.start or @free.has(timing.finish))
