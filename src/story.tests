@@ -54,14 +54,14 @@ test "the player is told when the computer takes a patch that they need" {
   expect told(seared, [:start(0, :b), :start(1, :c)]).size == 2
 }
 
-test "a patch isn't said to be hogged while another of its heat is free, or if the player takes it" {
+test "a patch isn't called hogged while another of its heat is free, or if the player takes it" {
   smoked = Order { ..medium, wish: :smoked }
   expect told(smoked, [:start(0, :b), :start(1, :d)]).size == 2
   seared = Order { ..medium, wish: :seared }
   expect told(seared, [:start(0, :b), :wait(99), :move(0, :a)]).size == 2
 }
 
-test "a patch isn't said to be hogged when the computer's move frees another patch of that heat" {
+test "a patch isn't called hogged when the computer's move frees another patch of that heat" {
   smoked = Order { ..medium, wish: :smoked }
   expect told(smoked, [:start(0, :b), :start(1, :d), :wait(1), :move(1, :e)]).last()
     == "[  6] Remy moves #2 to E."
